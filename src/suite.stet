@@ -1,0 +1,51 @@
+// The edit suite: the line of clients that have asked for control, and its rules.
+import shared_state { SharedState }
+
+pub type ClientId = distinct Int
+
+// A client that is waiting in place 1 is the next to get control.
+pub type Standing = in_control | waiting(place: Int) | not_in_line
+
+pub type Command = request
+
+pub type Reply = standing(Standing)
+
+// The first client in `line` is the one in control, so there can't be two, and the deck can't be
+// free while someone waits. Each change copies the line, which the limit on connections keeps
+// short.
+pub type Suite { line: List<ClientId> = [], clients_admitted: Int = 0 }
+  // Nobody holds two places.
+  claim every i in 0..@line.size {
+    every j in 0..i { @line[i] != @line[j] }
+  }
+
+pub shared port SharedSuite = SharedState<Suite>
+
+pub fn new() -> SharedState<Suite> { shared_state.new(Suite {}) }
+
+// Returns an id for a new connection.
+pub fn Suite.admit(edit self) -> ClientId {
+  @clients_admitted += 1
+  ClientId(@clients_admitted)
+}
+
+pub fn Suite.standing(self, client: ClientId) -> Standing {
+  claim match result {
+    :in_control => @line.first() == client
+    :waiting(place) => place >= 1 and @line.get(place) == client
+    :not_in_line => not @line.has(client)
+  }
+
+  place = @line.find(client) else return :not_in_line
+  if place == 0 { :in_control } else { :waiting(place) }
+}
+
+// Carries out a client's command. This is the only way to change the line.
+pub fn Suite.handle(edit self, client: ClientId, command: Command) -> Reply {
+  match command {
+    :request => {
+      @line.push_unique(client)
+      :standing(@standing(client))
+    }
+  }
+}
