@@ -1,7 +1,7 @@
 // These tests run the real main on a simulated network and clock, so a wait takes no time and a
 // race can be repeated.
 import tasks
-import server/scenarios { checkpoint, send_sigterm, write_bytes }
+import server/scenarios { checkpoint, close, send_sigterm, write_bytes }
 
 fn with_server(scenario: fn()) {
   scenarios.run(main, settings: ["--listen", "127.0.0.1:8090"], scenario)
@@ -30,6 +30,41 @@ test "clients that ask at once each get a different place" with scenarios {
   with_server(() => {
     replies = simulate(only: [], () => tasks.map_index(3, i => send("client-{i}", "request\n")))
     expect replies.sorted() == ["ok in-control\n", "ok waiting 1\n", "ok waiting 2\n"]
+  })
+}
+
+fn line_up(names: [Str]) {
+  for name in names { expect send(name, "request\n").starts_with("ok ") }
+}
+
+test "a release passes control on, and asking again goes to the back" with scenarios {
+  with_server(() => {
+    line_up(["ann", "bo", "cy"])
+    expect send("ann", "release\nrequest\n") == "ok not-in-line\nok waiting 2\n"
+    expect send("bo", "request\n") == "ok in-control\n"
+    expect send("cy", "request\n") == "ok waiting 1\n"
+  })
+}
+
+test "a disconnect passes control on, even partway through a command" with scenarios {
+  with_server(() => {
+    line_up(["ann", "bo"])
+    expect send("ann", "rel") == ""
+    close("ann")
+    expect receive("bo") == ""
+    expect send("bo", "request\n") == "ok in-control\n"
+  })
+}
+
+test "those behind a client that leaves the line move up" with scenarios {
+  with_server(() => {
+    line_up(["ann", "bo", "cy", "di"])
+    expect send("bo", "release\n") == "ok not-in-line\n"
+    expect send("di", "request\n") == "ok waiting 2\n"
+    close("cy")
+    expect send("stranger", "release\n") == "ok not-in-line\n"
+    expect send("di", "request\n") == "ok waiting 1\n"
+    expect send("ann", "request\n") == "ok in-control\n"
   })
 }
 

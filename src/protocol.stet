@@ -9,6 +9,7 @@ pub fn parse_command(line: [u8]) -> Command {
   text = line.utf8() else fail BadLine.unknown_command
   match text.words().list() {
     ["request"] => :request
+    ["release"] => :release
     else => fail BadLine.unknown_command
   }
 }

@@ -4,7 +4,7 @@ import shared_state
 import tasks
 import server/listener
 import ./protocol
-import ./suite { SharedSuite }
+import ./suite { ClientId, Command, Reply, SharedSuite }
 
 const max_line_size = 256
 
@@ -15,8 +15,11 @@ pub const options: listener.Options = listener.Options {
   limits: tasks.Limits { cpu: :per_slice(10s), memory: 1 << 20 },
 }
 
+// However a connection ends, even in a panic, its Session is dropped, and that releases its place.
+unique type Session { client: ClientId } cleanup run_command(client, :release)
+
 pub fn handle_connection(edit connection: listener.Connection) {
-  client = shared_state.change(SharedSuite, (suite, _) => suite.admit())
+  session = Session { client: shared_state.change(SharedSuite, (suite, _) => suite.admit()) }
   loop {
     connection.mark_idle()  // A shutdown doesn't wait for a connection that is between requests.
     line = connection.read_line(max_line_size)
@@ -26,9 +29,12 @@ pub fn handle_connection(edit connection: listener.Connection) {
       return connection.send(protocol.error_line(problem))
     }
 
-    reply = shared_state.change(SharedSuite, (suite, _) => suite.handle(client, command))
-    connection.send(protocol.reply_line(reply))
+    connection.send(protocol.reply_line(run_command(session.client, command)))
   }
+}
+
+fn run_command(client: ClientId, command: Command) -> Reply {
+  shared_state.change(SharedSuite, (suite, _) => suite.handle(client, command))
 }
 
 // The listener calls this whenever a connection ends, unless handle_connection returned normally.
