@@ -1,7 +1,7 @@
 // These tests run the real main on a simulated network and clock, so a wait takes no time and a
 // race can be repeated.
 import tasks
-import server/scenarios { checkpoint, close, send_sigterm, write_bytes }
+import server/scenarios { checkpoint, close, send_sigterm, wait, write_bytes }
 
 fn with_server(scenario: fn()) {
   scenarios.run(main, settings: ["--listen", "127.0.0.1:8090"], scenario)
@@ -41,6 +41,8 @@ test "a release passes control on, and asking again goes to the back" with scena
   with_server(() => {
     line_up(["ann", "bo", "cy"])
     expect send("ann", "release\nrequest\n") == "ok not-in-line\nok waiting 2\n"
+    expect receive("bo") == "granted\n"
+    expect receive("cy") == ""
     expect send("bo", "request\n") == "ok in-control\n"
     expect send("cy", "request\n") == "ok waiting 1\n"
   })
@@ -51,7 +53,7 @@ test "a disconnect passes control on, even partway through a command" with scena
     line_up(["ann", "bo"])
     expect send("ann", "rel") == ""
     close("ann")
-    expect receive("bo") == ""
+    expect receive("bo") == "granted\n"
     expect send("bo", "request\n") == "ok in-control\n"
   })
 }
@@ -65,6 +67,47 @@ test "those behind a client that leaves the line move up" with scenarios {
     expect send("stranger", "release\n") == "ok not-in-line\n"
     expect send("di", "request\n") == "ok waiting 1\n"
     expect send("ann", "request\n") == "ok in-control\n"
+  })
+}
+
+test "the notice of control comes once, and before any reply that depends on it" with scenarios {
+  with_server(() => {
+    line_up(["ann", "bo"])
+    (_, heard) = simulate(
+      only: [],
+      () => tasks.all(() => send("ann", "release\n"), () => send("bo", "request\n")),
+    )
+    transcript = heard + receive("bo")
+    expect transcript is "granted\nok in-control\n" | "ok waiting 1\ngranted\n"
+  })
+}
+
+test "a silent client keeps its control or its place, but an onlooker is dropped" with scenarios {
+  with_server(() => {
+    line_up(["ann", "bo", "onlooker"])
+    expect send("onlooker", "release\n") == "ok not-in-line\n"
+    wait(2h)
+    expect receive("onlooker") == "bye idle\n"
+    expect send("ann", "release\n") == "ok not-in-line\n"
+    expect receive("bo") == "granted\n"
+  })
+}
+
+test "a controller that stalls partway through a line loses control" with scenarios {
+  with_server(() => {
+    line_up(["ann", "bo"])
+    expect send("ann", "rel") == ""
+    wait(60s)
+    expect receive("ann") == "bye idle\n"
+    expect receive("bo") == "granted\n"
+  })
+}
+
+test "a typo costs nobody their control or their place" with scenarios {
+  with_server(() => {
+    line_up(["ann", "bo"])
+    expect send("ann", "relaese\nrequest\n") == "error unknown command\nok in-control\n"
+    expect send("bo", "\nrequest\n") == "error unknown command\nok waiting 1\n"
   })
 }
 

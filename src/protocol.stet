@@ -5,6 +5,9 @@ pub table BadLine | message: Str {
   unknown_command | "unknown command"
 }
 
+// What a waiting client is sent, without asking, when control passes to it.
+pub const granted_line = "granted\n"
+
 pub fn parse_command(line: [u8]) -> Command {
   text = line.utf8() else fail BadLine.unknown_command
   match text.words().list() {

@@ -29,6 +29,8 @@ pub fn Suite.admit(edit self) -> ClientId {
   ClientId(@clients_admitted)
 }
 
+pub fn Suite.controller(self) -> ClientId? { @line.first() }
+
 pub fn Suite.standing(self, client: ClientId) -> Standing {
   claim match result {
     :in_control => @line.first() == client
