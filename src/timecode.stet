@@ -1,0 +1,104 @@
+// Drop-frame timecode, which labels the frames of 29.97 frame-per-second video. It counts 30 labels
+// a second, and skips 00 and 01 at the start of each minute except every tenth.
+
+const labels_per_second = 30
+const skipped_labels = 2
+const frames_per_full_minute = 60 * labels_per_second
+const frames_per_short_minute = frames_per_full_minute - skipped_labels
+const frames_per_ten_minutes = frames_per_full_minute + 9 * frames_per_short_minute
+const frames_per_day = 24 * 6 * frames_per_ten_minutes
+
+// The number of frames since 00:00:00;00.
+pub type FrameCount = Int where 0 <= it < frames_per_day
+
+pub type Timecode {
+  pub readonly hours: Int,
+  pub readonly minutes: Int,
+  pub readonly seconds: Int,
+  pub readonly frames: Int,
+}
+  // No timecode, however it's made, is out of range or a skipped label.
+  claim is_label(@hours, @minutes, @seconds, @frames)
+
+pub const midnight = Timecode { hours: 0, minutes: 0, seconds: 0, frames: 0 }
+
+pub type BadTimecode = malformed | out_of_range | skipped
+
+pub fn Timecode.new(hours: Int, minutes: Int, seconds: Int, frames: Int) -> Timecode {
+  claim succeeds == is_label(hours, minutes, seconds, frames)
+  claim if succeeds { result == Timecode { hours, minutes, seconds, frames } }
+
+  is_in_range =
+    0 <= hours < 24 and 0 <= minutes < 60 and 0 <= seconds < 60 and 0 <= frames < labels_per_second
+  if not is_in_range { fail BadTimecode.out_of_range }
+  if minutes % 10 != 0 and seconds == 0 and frames < skipped_labels { fail BadTimecode.skipped }
+  Timecode { hours, minutes, seconds, frames }
+}
+
+pub fn Timecode.frame_count(self) -> FrameCount {
+  claim never panics
+
+  minute = @hours * 60 + @minutes
+  short_minutes = minute - minute / 10
+  (minute * 60 + @seconds) * labels_per_second + @frames - short_minutes * skipped_labels
+}
+
+pub fn from_frame_count(count: FrameCount) -> Timecode {
+  claim never panics
+  claim result.frame_count() == count
+
+  // Each ten minutes are a full one and then nine short ones. Count the short ones that have begun,
+  // and put back the labels that they skipped.
+  rest = count % frames_per_ten_minutes
+  short_minutes = count / frames_per_ten_minutes * 9
+    + if rest < frames_per_full_minute {
+      0
+    } else {
+      (rest - skipped_labels) / frames_per_short_minute
+    }
+
+  label = count + short_minutes * skipped_labels
+  second = label / labels_per_second
+  Timecode {
+    hours: second / 3600,
+    minutes: second / 60 % 60,
+    seconds: second % 60,
+    frames: label % labels_per_second,
+  }
+}
+
+pub proof fn frame_count_round_trips(timecode: Timecode) {
+  claim from_frame_count(timecode.frame_count()) == timecode
+}
+
+// Reads `HH:MM:SS;FF`. A colon before the frames is refused, since it marks non-drop timecode,
+// which names a different frame.
+pub fn parse(text: Str) -> Timecode {
+  [h1, h2, ':', m1, m2, ':', s1, s2, ';', f1, f2] = text.bytes else fail BadTimecode.malformed
+  Timecode(two_digits(h1, h2), two_digits(m1, m2), two_digits(s1, s2), two_digits(f1, f2))
+}
+
+fn two_digits(tens: u8, ones: u8) -> Int {
+  if not tens.is_digit() or not ones.is_digit() { fail BadTimecode.malformed }
+  Int(tens - '0') * 10 + Int(ones - '0')
+}
+
+pub Timecode is Shown {
+  fn text(self) -> Text {
+    "{@hours.zero_pad(2)}:{@minutes.zero_pad(2)}:{@seconds.zero_pad(2)};{@frames.zero_pad(2)}"
+  }
+}
+
+// The rest is the specification that the claims use. It shares nothing with the code above.
+
+spec fn is_label(hours: Int, minutes: Int, seconds: Int, frames: Int) -> Bool {
+  0 <= hours <= 23
+    and 0 <= minutes <= 59
+    and 0 <= seconds <= 59
+    and 0 <= frames <= 29
+    and not is_skipped(minutes, seconds, frames)
+}
+
+spec fn is_skipped(minutes: Int, seconds: Int, frames: Int) -> Bool {
+  seconds == 0 and (frames == 0 or frames == 1) and minutes % 10 != 0
+}
