@@ -11,6 +11,9 @@ const frames_per_day = 24 * 6 * frames_per_ten_minutes
 // The number of frames since 00:00:00;00.
 pub type FrameCount = Int where 0 <= it < frames_per_day
 
+// A length of tape, in frames.
+pub type Frames = Int where it >= 0
+
 pub type Timecode {
   pub readonly hours: Int,
   pub readonly minutes: Int,
@@ -71,6 +74,15 @@ pub proof fn frame_count_round_trips(timecode: Timecode) {
   claim from_frame_count(timecode.frame_count()) == timecode
 }
 
+// Returns the timecode that is `distance` frames earlier. Before midnight comes 23:59:59;29.
+pub fn Timecode.minus(self, distance: Frames) -> Timecode {
+  claim never panics
+  claim label_of(result) == stepped_back(label_of(self), distance)
+
+  proof steps_back_count_down(self, distance)
+  from_frame_count((@frame_count() - distance).floor_mod(frames_per_day))
+}
+
 // Reads `HH:MM:SS;FF`. A colon before the frames is refused, since it marks non-drop timecode,
 // which names a different frame.
 pub fn parse(text: Str) -> Timecode {
@@ -101,4 +113,61 @@ spec fn is_label(hours: Int, minutes: Int, seconds: Int, frames: Int) -> Bool {
 
 spec fn is_skipped(minutes: Int, seconds: Int, frames: Int) -> Bool {
   seconds == 0 and (frames == 0 or frames == 1) and minutes % 10 != 0
+}
+
+pub spec data Label { hours: Int, minutes: Int, seconds: Int, frames: Int }
+
+pub spec fn label_of(timecode: Timecode) -> Label {
+  Timecode { hours, minutes, seconds, frames } = timecode
+  Label { hours, minutes, seconds, frames }
+}
+
+// Turns the digits back by one, like an odometer, whether or not that label is skipped.
+spec fn turned_back(label: Label) -> Label {
+  if label.frames > 0 { return Label { ..label, frames: label.frames - 1 } }
+  if label.seconds > 0 {
+    return Label { ..label, seconds: label.seconds - 1, frames: 29 }
+  }
+
+  if label.minutes > 0 {
+    return Label { ..label, minutes: label.minutes - 1, seconds: 59, frames: 29 }
+  }
+
+  Label {
+    hours: if label.hours > 0 { label.hours - 1 } else { 23 },
+    minutes: 59,
+    seconds: 59,
+    frames: 29,
+  }
+}
+
+// The label of the frame before. If that would be the skipped 01, it passes over 01 and 00.
+spec fn previous(label: Label) -> Label {
+  back = turned_back(label)
+  if is_skipped(back.minutes, back.seconds, back.frames) {
+    turned_back(turned_back(back))
+  } else {
+    back
+  }
+}
+
+pub spec fn stepped_back(label: Label, steps: Int) -> Label {
+  if steps <= 0 { label } else { previous(stepped_back(label, steps - 1)) }
+}
+
+proof fn a_step_back_counts_down(count: FrameCount) {
+  claim previous(label_of(from_frame_count(count)))
+    == label_of(from_frame_count((count - 1).floor_mod(frames_per_day)))
+}
+
+proof fn steps_back_count_down(start: Timecode, steps: Frames) {
+  claim stepped_back(label_of(start), steps)
+    == label_of(from_frame_count((start.frame_count() - steps).floor_mod(frames_per_day)))
+
+  if steps == 0 {
+    frame_count_round_trips(start)
+  } else {
+    steps_back_count_down(start, steps - 1)
+    a_step_back_counts_down((start.frame_count() - (steps - 1)).floor_mod(frames_per_day))
+  }
 }

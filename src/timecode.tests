@@ -44,3 +44,39 @@ test "a timecode's text reads back the same" (count: FrameCount) {
   timecode = from_frame_count(count)
   expect parse("{timecode}") == timecode
 }
+
+test "a preroll crosses minutes, hours and midnight" {
+  (point, preroll, parked) = each(
+    ("01:01:00;02", 0, "01:01:00;02"),
+    ("01:01:00;02", 1, "01:00:59;29"),
+    ("01:01:00;03", 1, "01:01:00;02"),
+    ("01:01:02;00", 150, "01:00:56;28"),
+    ("01:10:00;02", 1, "01:10:00;01"),
+    ("01:10:00;00", 1, "01:09:59;29"),
+    ("01:10:02;00", 150, "01:09:57;00"),
+    ("01:03:00;02", 3597, "01:00:59;29"),
+    ("01:00:00;00", 1, "00:59:59;29"),
+    ("00:00:00;00", 1, "23:59:59;29"),
+    ("12:34:56;07", 2_589_408, "12:34:56;07"),
+  )
+  expect "{parse(point).minus(preroll)}" == parked
+}
+
+// This lists the labels straight from the spec's words, so it also checks the claims' own model.
+test "every label of the day is one frame after the one before it" {
+  set_time_limit(120s)
+  var count = 0, before = parse("23:59:59;29")
+  for minute in 0..24 * 60 {
+    first = if minute % 10 == 0 { 0 } else { 2 }
+    for index in first..60 * 30 {
+      timecode = Timecode(minute / 60, minute % 60, index / 30, index % 30)
+      expect timecode.frame_count() == count
+      expect from_frame_count(count) == timecode
+      expect timecode.minus(1) == before
+      before = timecode
+      count += 1
+    }
+  }
+
+  expect count == frames_per_day
+}
