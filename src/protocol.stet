@@ -1,8 +1,16 @@
 // The text of the commands and the replies.
+import ./deck { Display }
 import ./suite { Command, Reply, Standing }
+import ./timecode { Frames, Timecode }
 
-pub table BadLine | message: Str {
-  unknown_command | "unknown command"
+pub table BadLine       | message: Str {
+  unknown_command       | "unknown command"
+  cue_usage             | "usage: cue HH:MM:SS;FF PREROLL"
+  malformed_timecode    | "a drop-frame timecode is written HH:MM:SS;FF"
+  timecode_out_of_range | "a timecode runs from 00:00:00;00 to 23:59:59;29"
+  skipped_label         | "drop-frame timecode skips that label"
+  bad_preroll           | "a preroll is a whole number of frames"
+  preroll_too_large     | "the preroll is too large"
 }
 
 // What a waiting client is sent, without asking, when control passes to it.
@@ -13,17 +21,41 @@ pub fn parse_command(line: [u8]) -> Command {
   match text.words().list() {
     ["request"] => :request
     ["release"] => :release
+    ["status"] => :status
+    ["cue", point, preroll] => :operate(:cue(parse_point(point), parse_preroll(preroll)))
+    ["cue", ..] => fail BadLine.cue_usage
+    ["stop"] => :operate(:stop)
     else => fail BadLine.unknown_command
   }
+}
+
+fn parse_point(word: Str) -> Timecode {
+  timecode.parse(word) catch problem {
+    match problem {
+      :malformed => fail BadLine.malformed_timecode
+      :out_of_range => fail BadLine.timecode_out_of_range
+      :skipped => fail BadLine.skipped_label
+    }
+  }
+}
+
+fn parse_preroll(word: Str) -> Frames {
+  if not word.bytes.all(byte => byte.is_digit()) { fail BadLine.bad_preroll }
+  word.to_int() else fail BadLine.preroll_too_large
 }
 
 pub fn reply_line(reply: Reply) -> Text {
   match reply {
     :standing(standing) => "ok {standing_text(standing)}\n"
+    :status(display, standing) => "ok {display_text(display)} {standing_text(standing)}\n"
+    :done(display) => "ok {display_text(display)}\n"
+    :refused(standing) => "refused {standing_text(standing)}\n"
   }
 }
 
 pub fn error_line(problem: BadLine) -> Text { "error {problem.message}\n" }
+
+fn display_text(display: Display) -> Text { "{display.mode.name} {display.position}" }
 
 fn standing_text(standing: Standing) -> Text {
   match standing {

@@ -1,23 +1,28 @@
-// The edit suite: the line of clients that have asked for control, and its rules.
+// The edit suite: the deck, the line of clients that have asked for control of it, and their rules.
 import shared_state { SharedState }
+import ./deck { Deck, Display, Operation }
+import ./timecode { label_of, stepped_back }
 
 pub type ClientId = distinct Int
 
 // A client that is waiting in place 1 is the next to get control.
 pub type Standing = in_control | waiting(place: Int) | not_in_line
 
-pub type Command = request | release
+pub type Command = request | release | status | operate(Operation)
 
-pub type Reply = standing(Standing)
+pub type Reply = standing(Standing) | status(Display, Standing) | done(Display) | refused(Standing)
 
 // The first client in `line` is the one in control, so there can't be two, and the deck can't be
 // free while someone waits. Each change copies the line, which the limit on connections keeps
 // short.
-pub type Suite { line: List<ClientId> = [], clients_admitted: Int = 0 }
+pub type Suite { deck: Deck = deck.new(), line: List<ClientId> = [], clients_admitted: Int = 0 }
   // Nobody holds two places.
   claim every i in 0..@line.size {
     every j in 0..i { @line[i] != @line[j] }
   }
+
+  // The deck is stopped whenever nobody is in control.
+  claim if @line.is_empty() { @deck is :stopped(_) }
 
 pub shared port SharedSuite = SharedState<Suite>
 
@@ -42,14 +47,34 @@ pub fn Suite.standing(self, client: ClientId) -> Standing {
   if place == 0 { :in_control } else { :waiting(place) }
 }
 
-// Carries out a client's command. This is the only way to change the line, and a disconnect is a
-// release.
+// Carries out a client's command. This is the only way to change the deck or the line, and a
+// disconnect is a release.
 pub fn Suite.handle(edit self, client: ClientId, command: Command) -> Reply {
+  spec had_control = (old @line).first() == client
+
+  // Nothing from a client that isn't in control changes the deck.
+  claim if not had_control { @deck == old @deck }
+
+  // An operation is carried out for the controller. Anyone else is refused and told their place.
+  claim if command is :operate(operation) {
+    if had_control {
+      @deck == (old @deck).after(operation) and result == :done(@deck.display())
+    } else {
+      result == :refused(@standing(client))
+    }
+  }
+
+  // A cue parks the deck where stepping back from the cue point, a frame at a time, would take it.
+  claim if had_control and command is :operate(:cue(point, preroll)) {
+    @deck is :cued(parked) and label_of(parked) == stepped_back(label_of(point), preroll)
+  }
+
   // A client joins at the back, keeps its place if it asks again, and leaves only by its own
   // release.
   claim @line == match command {
     :request => if (old @line).has(client) { old @line } else { old @line + [client] }
     :release => without(old @line, client)
+    :status | :operate(_) => old @line
   }
 
   // Whatever one client sends, no other loses control, loses its place or moves back.
@@ -57,19 +82,32 @@ pub fn Suite.handle(edit self, client: ClientId, command: Command) -> Reply {
     if other != client { @line.find(other) is some(new_place) and new_place <= place }
   }
 
-  // When the controller releases, the client that has waited longest has control.
-  claim if command is :release and (old @line).first() == client {
-    @line.first() == (old @line).get(1)
+  // When the controller releases, the deck stops where it is, and the client that has waited
+  // longest has control.
+  claim if had_control and command is :release {
+    @deck == :stopped((old @deck).display().position) and @line.first() == (old @line).get(1)
   }
 
-  claim result == :standing(@standing(client))
+  claim if command is :request | :release { result == :standing(@standing(client)) }
 
+  has_control = @controller() == client
   match command {
-    :request => @line.push_unique(client)
-    :release => if @line.find(client) is some(place) { _ = @line.remove(place) }
+    :request => {
+      @line.push_unique(client)
+      :standing(@standing(client))
+    }
+    :release => {
+      if has_control { @deck = @deck.after(:stop) }
+      if @line.find(client) is some(place) { _ = @line.remove(place) }
+      :standing(:not_in_line)
+    }
+    :status => :status(@deck.display(), @standing(client))
+    :operate(operation) => {
+      if not has_control { return :refused(@standing(client)) }
+      @deck = @deck.after(operation)
+      :done(@deck.display())
+    }
   }
-
-  :standing(@standing(client))
 }
 
 spec fn without(line: [ClientId], client: ClientId) -> [ClientId] {

@@ -46,7 +46,7 @@ pub fn handle_connection(edit connection: listener.Connection) {
       connection.send(protocol.error_line(problem))
 
       // A stranger may be speaking some other protocol, but a typo mustn't cost an editor the deck.
-      if last_told is :not_in_line { return }
+      if problem is :unknown_command and last_told is :not_in_line { return }
       continue
     }
 
