@@ -122,7 +122,7 @@ test "a cue parks the deck its preroll before the cue point" with scenarios {
 }
 
 test "a client that isn't in control is refused, and told its place" with scenarios {
-  command = each("cue 02:00:00;00 0\n", "stop\n")
+  command = each("cue 02:00:00;00 0\n", "play\n", "stop\n", "record\n")
   with_server(() => {
     expect send("stranger", command) == "refused not-in-line\n"  // A free deck has to be asked for.
     line_up(["ann", "bo", "cy"])
@@ -134,6 +134,27 @@ test "a client that isn't in control is refused, and told its place" with scenar
 
     expect send("ann", "release\n{command}") == "ok not-in-line\nrefused not-in-line\n"
     expect send("bo", "status\n") == "granted\nok stopped 01:00:00;00 in-control\n"
+  })
+}
+
+test "the deck rolls until its controller leaves, and then stops where it is" with scenarios {
+  (command, mode) = each(("play", "playing"), ("record", "recording"))
+  does_disconnect = each(false, true)
+  with_server(() => {
+    line_up(["ann", "bo"])
+    expect send("ann", "cue 01:01:00;02 30\n") == "ok cued 01:00:59;00\n"
+    started_ms = checkpoint().at
+    expect send("ann", "{command}\n") == "ok {mode} 01:00:59;00\n"
+
+    // Someone else's coming and going doesn't stop it.
+    expect send("cy", "request\nrelease\n") == "ok waiting 2\nok not-in-line\n"
+    close("cy")
+
+    wait(Duration.from_ms(started_ms + 2020 - checkpoint().at))  // This is the middle of frame 60.
+    if does_disconnect { close("ann") } else { _ = send("ann", "release\n") }
+    expect receive("bo") == "granted\n"
+    wait(10s)
+    expect send("bo", "status\n") == "ok stopped 01:01:01;02 in-control\n"
   })
 }
 

@@ -24,7 +24,9 @@ pub fn parse_command(line: [u8]) -> Command {
     ["status"] => :status
     ["cue", point, preroll] => :operate(:cue(parse_point(point), parse_preroll(preroll)))
     ["cue", ..] => fail BadLine.cue_usage
+    ["play"] => :operate(:play)
     ["stop"] => :operate(:stop)
+    ["record"] => :operate(:record)
     else => fail BadLine.unknown_command
   }
 }

@@ -49,7 +49,7 @@ pub fn Suite.standing(self, client: ClientId) -> Standing {
 
 // Carries out a client's command. This is the only way to change the deck or the line, and a
 // disconnect is a release.
-pub fn Suite.handle(edit self, client: ClientId, command: Command) -> Reply {
+pub fn Suite.handle(edit self, client: ClientId, command: Command, now: MonotonicTime) -> Reply {
   spec had_control = (old @line).first() == client
 
   // Nothing from a client that isn't in control changes the deck.
@@ -58,7 +58,7 @@ pub fn Suite.handle(edit self, client: ClientId, command: Command) -> Reply {
   // An operation is carried out for the controller. Anyone else is refused and told their place.
   claim if command is :operate(operation) {
     if had_control {
-      @deck == (old @deck).after(operation) and result == :done(@deck.display())
+      @deck == (old @deck).after(operation, now) and result == :done(@deck.display(now))
     } else {
       result == :refused(@standing(client))
     }
@@ -85,7 +85,7 @@ pub fn Suite.handle(edit self, client: ClientId, command: Command) -> Reply {
   // When the controller releases, the deck stops where it is, and the client that has waited
   // longest has control.
   claim if had_control and command is :release {
-    @deck == :stopped((old @deck).display().position) and @line.first() == (old @line).get(1)
+    @deck == :stopped((old @deck).display(now).position) and @line.first() == (old @line).get(1)
   }
 
   claim if command is :request | :release { result == :standing(@standing(client)) }
@@ -97,15 +97,15 @@ pub fn Suite.handle(edit self, client: ClientId, command: Command) -> Reply {
       :standing(@standing(client))
     }
     :release => {
-      if has_control { @deck = @deck.after(:stop) }
+      if has_control { @deck = @deck.after(:stop, now) }
       if @line.find(client) is some(place) { _ = @line.remove(place) }
       :standing(:not_in_line)
     }
-    :status => :status(@deck.display(), @standing(client))
+    :status => :status(@deck.display(now), @standing(client))
     :operate(operation) => {
       if not has_control { return :refused(@standing(client)) }
-      @deck = @deck.after(operation)
-      :done(@deck.display())
+      @deck = @deck.after(operation, now)
+      :done(@deck.display(now))
     }
   }
 }

@@ -61,7 +61,7 @@ pub fn handle_connection(edit connection: listener.Connection) {
 fn run_command(client: ClientId, command: Command) -> Outcome {
   shared_state.change(SharedSuite, (suite, tx) => {
     before = suite.standing(client)
-    reply = suite.handle(client, command)
+    reply = suite.handle(client, command, Clock.monotonic())
     if before is :in_control and suite.controller() is some(next) and next != client {
       tx.wake_all(control_passed_to(next))
     }

@@ -83,6 +83,15 @@ pub fn Timecode.minus(self, distance: Frames) -> Timecode {
   from_frame_count((@frame_count() - distance).floor_mod(frames_per_day))
 }
 
+// Returns the timecode that is `distance` frames later. After 23:59:59;29 comes midnight.
+pub fn Timecode.plus(self, distance: Frames) -> Timecode {
+  claim never panics
+  claim result.minus(distance) == self
+
+  proof frame_count_round_trips(self)
+  from_frame_count((@frame_count() + distance % frames_per_day) % frames_per_day)
+}
+
 // Reads `HH:MM:SS;FF`. A colon before the frames is refused, since it marks non-drop timecode,
 // which names a different frame.
 pub fn parse(text: Str) -> Timecode {

@@ -1,0 +1,52 @@
+const start = MonotonicTime.distant_past()
+
+fn cued_at(point: Str, preroll: Frames) -> Deck {
+  new().after(:cue(timecode.parse(point), preroll), start)
+}
+
+fn shown(deck: Deck, elapsed: Duration) -> Text {
+  display = deck.display(start + elapsed)
+  "{display.mode.name} {display.position}"
+}
+
+test "the tape moves at 30,000 frames in 1,001 seconds" {
+  (elapsed, position) = each(
+    (0s, "00:00:00;00"),
+    (33_366us, "00:00:00;00"),
+    (33_367us, "00:00:00;01"),
+    (1001ms, "00:00:01;00"),
+    (60_059ms, "00:00:59;29"),
+    (60_060ms, "00:01:00;02"),
+    (1h, "01:00:00;00"),
+    (24h, "00:00:00;02"),  // Drop-frame timecode gains 2.6 frames a day on the clock.
+  )
+  expect shown(new().after(:play, start), elapsed) == "playing {position}"
+  expect shown(new().after(:record, start), elapsed) == "recording {position}"
+}
+
+test "playing through the preroll arrives at the cue point" (point: Timecode, preroll: u16) {
+  deck = new().after(:cue(point, preroll), start).after(:play, start)
+  preroll_time = (Int(preroll) * 1_001_000).ceil_div(30) * 1us
+  expect deck.display(start + preroll_time).position == point
+}
+
+test "a stopped or cued deck stays where it is" {
+  cued = cued_at("10:00:00;00", 30)
+  expect shown(cued, 1h) == "cued 09:59:59;00"
+  stopped = cued.after(:play, start + 1h).after(:stop, start + 1h + 2002ms)
+  expect shown(stopped, 2h) == "stopped 10:00:01;00"
+}
+
+test "a cue ends a recording" {
+  deck = new().after(:record, start).after(:cue(timecode.parse("00:05:00;02"), 1), start + 5s)
+  expect shown(deck, 1h) == "cued 00:04:59;29"
+}
+
+test "switching between play and record doesn't hold the tape back" {
+  var deck = new()
+  for tick in 0..1001 {
+    deck = deck.after(if tick % 2 == 0 { :record } else { :play }, start + tick * 10ms)
+  }
+
+  expect shown(deck, 10_010ms) == "recording 00:00:10;00"
+}
