@@ -15,7 +15,11 @@ pub type Reply = standing(Standing) | status(Display, Standing) | done(Display) 
 // The first client in `line` is the one in control, so there can't be two, and the deck can't be
 // free while someone waits. Each change copies the line, which the limit on connections keeps
 // short.
-pub type Suite { deck: Deck = deck.new(), line: List<ClientId> = [], clients_admitted: Int = 0 }
+pub type Suite {
+  pub readonly deck: Deck = deck.new(),
+  line: List<ClientId> = [],
+  clients_admitted: Int = 0,
+}
   // Nobody holds two places.
   claim every i in 0..@line.size {
     every j in 0..i { @line[i] != @line[j] }

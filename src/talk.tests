@@ -1,0 +1,144 @@
+// Scripted editors share the deck over a simulated network, while the test watches it at each step.
+import fake_net
+import sim { always }
+import test_peers { Client, PeerEvent, Step, send, with_peers }
+
+const port = 9000
+
+with fake_net, SharedSuite = suite.new()
+
+fn serve() -> Bool {
+  listener.serve(
+    "127.0.0.1",
+    port,
+    options,
+    _ => {},
+    connection => handle_connection(edit connection),
+    send_goodbye,
+  )
+}
+
+// The editors connect in this order, so these are the ids that they get.
+const ann = ClientId(1)
+const bo = ClientId(2)
+const cy = ClientId(3)
+
+// The editor connects at its turn, and its script starts at one second, as everyone's does.
+fn editor(name: Str, turn: Int, script: [Step]) -> Client {
+  dial = Step { after_ms: turn * 100, action: :dial(port) }
+  start = Step { after_ms: 1000 - turn * 100, action: :wake }
+  Client { name, steps: [dial, start] + script }
+}
+
+// In these tests only Ann cues, only Bo plays and only Cy records, so the deck shows who changed
+// it.
+fn is_deck_as_its_controller_left_it() -> Bool {
+  shared_state.read(SharedSuite, suite => match suite.deck {
+    :stopped(_) => true
+    :cued(_) => suite.controller() == ann
+    :playing(_) => suite.controller() == bo
+    :recording(_) => suite.controller() == cy
+  })
+}
+
+// Runs the editors, and returns the lines that each one was sent.
+fn run_editors(editors: [Client], answer: fn(Str, Str) -> List<Step>) -> Map<Text, List<Text>> {
+  var heard = Map<Text, List<Text>>()
+  outcome = always(
+    is_deck_as_its_controller_left_it,
+    () => with_peers(30s, [], editors, (event, received) => {
+      var steps = List<Step>()
+      while test_peers.read_line(edit received) is some(line) {
+        text = line.utf8_lossy()
+        heard.get_or_insert(event.peer, []).push(text)
+        steps.append(answer(event.peer, text))
+      }
+
+      steps
+    }, serve),
+  )
+  expect outcome.unfinished_steps.is_empty()
+  heard
+}
+
+test "editors queue, cue across minute boundaries and disconnect" {
+  leave = Step { after_ms: 1000, action: each(test_peers.Action.close, :shutdown, :reset) }
+  heard = run_editors(
+    [
+      editor("ann", 1, [
+        send(0, "request\ncue 01:10:00;01 2\n"),
+        send(100, "cue 01:01:00;02 1\n"),
+        send(900, "status\n"),
+        leave,
+      ]),
+      editor("bo", 2, [
+        send(200, "request\nplay\nstop\n"),
+        send(2300, "play\n"),
+        send(1020, "release\nplay\n"),
+      ]),
+      editor("cy", 3, [
+        send(300, "record\nrequest\nrecord\n"),
+        send(2700, "stop\nrecord\n"),
+        send(1000, "record\n"),
+        leave,
+      ]),
+    ],
+    (_, _) => [],
+  )
+  expect heard["ann"] == [
+    "ok in-control",
+    "ok cued 01:09:59;29",
+    "ok cued 01:00:59;29",
+    "ok cued 01:00:59;29 in-control",
+  ]
+  expect heard["bo"] == [
+    "ok waiting 1",
+    "refused waiting 1",
+    "refused waiting 1",
+    "granted",
+    "ok playing 01:00:59;29",
+    "ok not-in-line",
+    "refused not-in-line",
+  ]
+  expect heard["cy"] == [
+    "refused not-in-line",
+    "ok waiting 2",
+    "refused waiting 2",
+    "refused waiting 1",
+    "refused waiting 1",
+    "granted",
+    "ok recording 01:01:01;01",
+  ]
+}
+
+fn own_command(name: Str) -> Text {
+  match name {
+    "ann" => "cue 00:01:00;02 1\n"
+    "bo" => "play\n"
+    else => "record\n"
+  }
+}
+
+// Each editor asks at the same instant, sends its command without waiting to be granted, sends it
+// again whenever it's granted, and leaves once it has worked.
+test "when editors race, only the controller changes the deck, and each gets its turn" {
+  names = ["ann", "bo", "cy"]
+  leave = Step { action: each(test_peers.Action.send("release\n".bytes), :reset) }
+  editors =
+    List.filled_by(3, i => editor(names[i], i + 1, [send(0, "request\n{own_command(names[i])}")]))
+  var asked = Map<Text, Text>(), served = List<Text>()
+  _ = simulate(only: [], () => run_editors(editors, (name, line) => {
+    if not asked.has(name) { asked[name] = line }
+    if served.has(name) { return [] }
+    match line.words().list() {
+      ["granted"] => [send(0, own_command(name))]
+      ["ok", "cued" | "playing" | "recording", _] => {
+        served.push(name)
+        [Step { ..leave, after_ms: 5000 }]
+      }
+      else => []
+    }
+  }))
+
+  expect served.map(name => asked[name]) == ["ok in-control", "ok waiting 1", "ok waiting 2"]
+}
