@@ -207,3 +207,26 @@ test "a shutdown doesn't wait for an idle client" with scenarios {
     expect receive("ann") == "bye shutting down\n"
   })
 }
+
+test "a controller that stops reading its replies loses control" with scenarios {
+  with_server(() => {
+    line_up(["ann", "bo"])
+    _ = write_bytes("ann", "status\n".repeat(8000), 0s)
+    expect send("bo", "request\n") == "ok waiting 1\n"
+    wait(5m)
+    expect receive("bo") == "granted\n"
+  })
+}
+
+test "whatever fails, the deck is stopped and free once its editors have gone" with scenarios {
+  with_server(() => {
+    simulate(() => {
+      _ = tasks.map_index(2, i => send("editor-{i}", "request\nrecord\n"))
+      for i in 0..2 { close("editor-{i}") }
+    })
+
+    wait(1s)
+    expect send("ann", "request\n") == "ok in-control\n"
+    expect send("ann", "status\n").starts_with("ok stopped ")
+  })
+}
