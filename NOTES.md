@@ -13,3 +13,17 @@
 4. A valid timecode, turned into a frame count and back, is the same timecode.
 5. The deck never parks on a skipped label, or shows one.
 6. The deck parks exactly where stepping back from my cue point, one frame at a time, would take it.
+
+## Other rules
+- A free deck still has to be asked for with `request`.
+- A cue takes no time, and ends any play or recording. Any operation is allowed in any mode.
+- The tape is a 24-hour loop, so playing past 23:59:59;29 comes to 00:00:00;00. A recording stores nothing.
+- A preroll can be from 0 to 2^63 - 1 frames.
+- `HH:MM:SS:FF`, with a colon before the frames, is refused, since that's how non-drop timecode is written.
+- A malformed cue gets its `error` whoever sends it, and not `refused`.
+- A client that moves up the line isn't told so until it asks, or gets control.
+- A line that isn't a command, even a blank one, closes the connection of a client that isn't in line, since it may be speaking another protocol. A client that's in line only gets the error.
+- A client that isn't in line is disconnected after 60 seconds of silence. One that's in line may stay silent.
+- Any client, even the controller, is disconnected if it sends a line of over 256 bytes, stalls for 60 seconds partway through a line, or leaves its replies backed up for 60 seconds.
+- A client that closes only its sending side has disconnected, once the commands that it sent have been answered.
+- At most 10,000 clients are connected at once, or fewer if the process can't open that many files. The next is told `bye server full`, unless a client that has never sent anything can be dropped to make room.

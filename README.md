@@ -1,3 +1,61 @@
 # Shared deck control server
 
-A TCP server where editors queue, first come, first served, for control of one simulated tape deck.
+A TCP server where editors queue, first come, first served, for control of one simulated tape deck. The deck counts 29.97 frame-per-second drop-frame timecode, and parks a preroll before a cue point, exactly, across minute boundaries.
+
+## Running it
+
+    stet build
+    tmp/main --listen 127.0.0.1:9000
+
+Connect with any line-based client, such as `nc 127.0.0.1 9000`. There's no sign-in, so anyone who can reach the address can join the line. Nothing is saved: the deck starts stopped at 00:00:00;00.
+
+Here are two editors, with what each sends and what it gets back:
+
+    ann> request                ok in-control
+    bo>  request                ok waiting 1
+    ann> cue 01:01:00;02 5      ok cued 01:00:59;25
+    bo>  play                   refused waiting 1
+    ann> release                ok not-in-line
+    bo>                         granted
+    bo>  status                 ok stopped 01:00:59;25 in-control
+
+## The protocol
+
+Each command is one line, in lower case, and gets one line in reply.
+
+| Command | Who may send it | What it does | Reply |
+|-|-|-|-|
+| `request` | anyone | Joins the back of the line. Asking again keeps your place | `ok STANDING` |
+| `release` | anyone | Leaves the line, as a disconnect does. If you were in control, the deck stops and control passes on | `ok not-in-line` |
+| `status` | anyone | Changes nothing | `ok MODE TIMECODE STANDING` |
+| `cue TIMECODE PREROLL` | the controller | Parks the deck PREROLL frames before TIMECODE | `ok cued TIMECODE` |
+| `play` | the controller | Rolls the tape | `ok playing TIMECODE` |
+| `record` | the controller | Rolls the tape, recording | `ok recording TIMECODE` |
+| `stop` | the controller | Stops the tape where it is | `ok stopped TIMECODE` |
+
+- TIMECODE is `HH:MM:SS;FF`. In a reply, it's where the deck is.
+- STANDING is `in-control`, `waiting N` or `not-in-line`. The client that is `waiting 1` is next.
+- MODE is `stopped`, `cued`, `playing` or `recording`.
+- Anyone else who sends one of the controller's commands gets `refused STANDING`.
+- A line that isn't a valid command, such as a cue to a skipped label, gets `error` and the reason.
+- The server sends two lines without being asked: `granted`, when control passes to a waiting client, and `bye` with a reason, when it ends a connection.
+
+## What's proved
+
+- A command from anyone not in control never changes the deck. If it's a cue, play, stop or record, it's refused with the sender's true place in line.
+- A client joins the line at the back, and holds one place. Nothing that another client sends can take away its control or its place, or move it back.
+- When the controller releases, the deck stops and the client that has waited longest has control. The deck is stopped whenever nobody is in control.
+- Every valid drop-frame timecode, turned into a frame count and back, is the same timecode.
+- No timecode that the deck holds or shows is a skipped label.
+- The controller's cue parks the deck exactly where stepping back from the cue point, one frame at a time, would take it, for every cue point and preroll.
+
+## What's only tested
+
+The proofs are about commands once they've been read, and replies before they're written. These are only tested:
+
+- Reading and writing the lines, including a timecode's text, and telling which client sent each.
+- That a disconnect counts as a release, and that `granted` is sent once, before any reply that depends on it.
+- What play, record and stop do, and the speed of the tape.
+- Timeouts, limits and shutting down.
+
+The tests include every label of the day, a model of the line, scripted editors that race while the deck is watched at every step, and 10,000 editors on the built server.
