@@ -169,12 +169,13 @@ proof fn a_step_back_counts_down(count: FrameCount) {
     == label_of(from_frame_count((count - 1).floor_mod(frames_per_day)))
 }
 
+// Each step back takes one from the frame count, so by induction n steps take n.
 proof fn steps_back_count_down(start: Timecode, steps: Frames) {
   claim stepped_back(label_of(start), steps)
     == label_of(from_frame_count((start.frame_count() - steps).floor_mod(frames_per_day)))
 
   if steps == 0 {
-    frame_count_round_trips(start)
+    frame_count_round_trips(start)  // With no steps, this is just the round trip.
   } else {
     steps_back_count_down(start, steps - 1)
     a_step_back_counts_down((start.frame_count() - (steps - 1)).floor_mod(frames_per_day))
