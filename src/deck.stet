@@ -1,6 +1,6 @@
 // The simulated tape deck. It doesn't know who is in control. No timer moves its tape: the position
 // is worked out from the time whenever someone looks.
-import ./timecode { Frames, Timecode }
+import ./timecode { Frames, Timecode, label_of, stepped_back }
 
 // 29.97 frames a second is exactly 30,000 frames in 1,001 seconds, or 3 in 100.1 ms.
 const frames_per_cycle = 3
@@ -21,6 +21,15 @@ pub data Display { mode: Mode, position: Timecode }
 pub fn new() -> Deck { :stopped(timecode.midnight) }
 
 pub fn Deck.display(self, now: MonotonicTime) -> Display {
+  claim never panics
+  claim terminates
+  claim match self {
+    :stopped(position) => result.mode is :stopped and result.position == position
+    :cued(position) => result.mode is :cued and result.position == position
+    :playing(roll) => result.mode is :playing and has_rolled_to(roll, result.position, now)
+    :recording(roll) => result.mode is :recording and has_rolled_to(roll, result.position, now)
+  }
+
   match self {
     :stopped(position) => Display { mode: :stopped, position }
     :cued(position) => Display { mode: :cued, position }
@@ -31,6 +40,19 @@ pub fn Deck.display(self, now: MonotonicTime) -> Display {
 
 // Returns the deck as it is after an operation.
 pub fn Deck.after(self, operation: Operation, now: MonotonicTime) -> Deck {
+  claim never panics
+  claim terminates
+  claim match operation {
+    :cue(point, preroll) =>
+      result is :cued(parked) and label_of(parked) == stepped_back(label_of(point), preroll)
+    :play => result is :playing(roll) and carries_on(self, roll, now)
+    :stop => result == :stopped(@display(now).position)
+    :record => result is :recording(roll) and carries_on(self, roll, now)
+  }
+
+  // Only a cue makes the tape jump.
+  claim if operation is not :cue(_, _) { result.display(now).position == @display(now).position }
+
   match operation {
     :cue(point, preroll) => :cued(point.minus(preroll))
     :play => :playing(@roll(now))
@@ -48,6 +70,25 @@ fn Deck.roll(self, now: MonotonicTime) -> Roll {
   }
 }
 
+// The clock never goes back, but this has an answer for any time. Every release comes through here,
+// and one that panicked would leave the deck with a client that has gone.
 fn Roll.position(self, now: MonotonicTime) -> Timecode {
+  if now < @since { return @start }
   @start.plus((now - @since).micros() * frames_per_cycle / micros_per_cycle)
+}
+
+// The rest is the specification that the claims use. It shares nothing with the code above.
+
+// The tape has moved by as many whole frames as have gone by, at 30,000 in 1,001 seconds.
+spec fn has_rolled_to(roll: Roll, position: Timecode, now: MonotonicTime) -> Bool {
+  frames = max((now - roll.since).micros(), 0) * 30_000 / 1_001_000_000
+  stepped_back(label_of(position), frames) == label_of(roll.start)
+}
+
+// A tape at rest starts now from where it is, and one that's moving isn't disturbed.
+spec fn carries_on(deck: Deck, roll: Roll, now: MonotonicTime) -> Bool {
+  match deck {
+    :stopped(position) | :cued(position) => roll.start == position and roll.since == now
+    :playing(earlier) | :recording(earlier) => roll == earlier
+  }
 }

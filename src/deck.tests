@@ -50,3 +50,9 @@ test "switching between play and record doesn't hold the tape back" {
 
   expect shown(deck, 10_010ms) == "recording 00:00:10;00"
 }
+
+test "before a tape started to move, it's where it started" {
+  deck = cued_at("10:00:00;00", 0).after(:record, start + 1h)
+  expect shown(deck, 0s) == "recording 10:00:00;00"
+  expect shown(deck.after(:stop, start), 2h) == "stopped 10:00:00;00"
+}

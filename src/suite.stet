@@ -55,6 +55,7 @@ pub fn Suite.standing(self, client: ClientId) -> Standing {
 // disconnect is a release.
 pub fn Suite.handle(edit self, client: ClientId, command: Command, now: MonotonicTime) -> Reply {
   spec had_control = (old @line).first() == client
+  claim never panics
 
   // Nothing from a client that isn't in control changes the deck.
   claim if not had_control { @deck == old @deck }
@@ -93,6 +94,12 @@ pub fn Suite.handle(edit self, client: ClientId, command: Command, now: Monotoni
   }
 
   claim if command is :request | :release { result == :standing(@standing(client)) }
+
+  // A status is true of the deck and of its sender.
+  claim if command is :status { result == :status(@deck.display(now), @standing(client)) }
+
+  // Not even the controller changes the deck by asking about it, or by asking for it again.
+  claim if command is :request | :status { @deck == old @deck }
 
   has_control = @controller() == client
   match command {
