@@ -19,6 +19,7 @@ pub type Suite {
   pub readonly deck: Deck = deck.new(),
   line: List<ClientId> = [],
   clients_admitted: Int = 0,
+  ids_given: ProofOnly<List<ClientId>> = proof_only([]),
 }
   // Nobody holds two places.
   claim every i in 0..@line.size {
@@ -28,14 +29,27 @@ pub type Suite {
   // The deck is stopped whenever nobody is in control.
   claim if @line.is_empty() { @deck is :stopped(_) }
 
+  // An id that has been given out is never forgotten, and the count has passed it.
+  claim every method { (old @ids_given).is_prefix_of(@ids_given) }
+  claim every id in @ids_given { Int(id) <= @clients_admitted }
+
+  // Only a command changes the deck or the line.
+  claim every method except [handle] { @deck == old @deck and @line == old @line }
+
 pub shared port SharedSuite = SharedState<Suite>
 
 pub fn new() -> SharedState<Suite> { shared_state.new(Suite {}) }
 
 // Returns an id for a new connection.
 pub fn Suite.admit(edit self) -> ClientId {
+  // No two connections ever count as one client.
+  claim not (old @ids_given).has(result)
+  claim @ids_given == old @ids_given + [result]
+
   @clients_admitted += 1
-  ClientId(@clients_admitted)
+  client = ClientId(@clients_admitted)
+  @ids_given = proof_only(@ids_given + [client])
+  client
 }
 
 pub fn Suite.controller(self) -> ClientId? { @line.first() }

@@ -47,3 +47,13 @@ test "the suite agrees with a model that hands out tickets" (steps: List<(Editor
     }
   }
 }
+
+test "no later client is taken for the controller" {
+  var suite = Suite {}
+  controller = suite.admit()
+  expect suite.handle(controller, :request, MonotonicTime.distant_past()) == :standing(:in_control)
+  for _ in 0..100_000 {
+    stranger = suite.admit()
+    expect suite.standing(stranger) == :not_in_line
+  }
+}
