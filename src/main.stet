@@ -6,8 +6,21 @@ import cli
 import net
 import tasks
 import server/listener
+import ./session { Session }
 import ./suite { SharedSuite }
 import ./talk
+
+// The claims of these functions cover every way to reach the deck and the line.
+claim never uses SharedSuite except [
+  session.open,
+  Session.run,
+  Session.standing,
+  session.disconnect,
+]
+
+claim never uses session.open except [talk.handle_connection]
+claim never uses Session.run except [talk.handle_connection]
+claim never uses session.disconnect except [talk.handle_connection]
 
 data Options is cli.Cli {
   listen: net.Address,  // where editors connect

@@ -1,13 +1,12 @@
 // Handles one connection: it reads each line, has the suite carry it out, and sends the reply.
 import net
-import shared_state
 import tasks
 import server/listener
 import ./protocol
-import ./suite { ClientId, Command, Reply, SharedSuite, Standing }
+import ./session { Session }
+import ./suite { Standing }
 
 const max_line_size = 256
-const control_passed = tasks.Notify.new()
 
 pub const options: listener.Options = listener.Options {
   max_connections: 10_000,
@@ -17,18 +16,25 @@ pub const options: listener.Options = listener.Options {
   limits: tasks.Limits { cpu: :per_slice(10s), memory: 1 << 20 },
 }
 
-// However a connection ends, even in a panic, its Session is dropped, and that releases its place.
-unique type Session { client: ClientId } cleanup run_command(client, :release)
-
-// A command's reply, and where its sender stood just before and just after it.
-data Outcome { before: Standing, reply: Reply, after: Standing }
-
 pub fn handle_connection(edit connection: listener.Connection) {
-  session = Session { client: shared_state.change(SharedSuite, (suite, _) => suite.admit()) }
-  client = session.client
+  // A connection is one client, from start to end.
+  claim session.open.calls.size <= 1
+
+  // It runs nothing but what its client has just sent, so a bad line does nothing.
+  claim before protocol.parse_command(line) {
+    last listener.Connection.read_line_or returned some(received) and line == received
+  }
+
+  claim before Session.run(_, command) { last protocol.parse_command returned command }
+
+  // When it ends, its own client is released, and nobody else.
+  claim after session.open() returned opened { session.disconnect(opened.client) called }
+  claim if succeeds or fails { session.disconnect.calls.size == 1 }
+
+  client = session.open()
   var last_told: Standing = :not_in_line
   loop {
-    if is_owed_notice(last_told, current_standing(client)) {
+    if is_owed_notice(last_told, client.standing()) {
       connection.send(protocol.granted_line)
       last_told = :in_control
     }
@@ -38,8 +44,8 @@ pub fn handle_connection(edit connection: listener.Connection) {
     connection.mark_idle()  // A shutdown doesn't wait for a connection that is between requests.
     line = connection.read_line_or(
       max_line_size,
-      control_passed_to(client),
-      () => is_owed_notice(last_told, current_standing(client)),
+      client.control_passed(),
+      () => is_owed_notice(last_told, client.standing()),
     ) else continue
 
     command = protocol.parse_command(line) catch problem {
@@ -51,34 +57,16 @@ pub fn handle_connection(edit connection: listener.Connection) {
     }
 
     // Control may have passed while the line was on its way, and then the notice goes first.
-    outcome = run_command(client, command)
+    outcome = client.run(command)
     if is_owed_notice(last_told, outcome.before) { connection.send(protocol.granted_line) }
     connection.send(protocol.reply_line(outcome.reply))
     last_told = outcome.after
   }
 }
 
-fn run_command(client: ClientId, command: Command) -> Outcome {
-  shared_state.change(SharedSuite, (suite, tx) => {
-    before = suite.standing(client)
-    reply = suite.handle(client, command, Clock.monotonic())
-    if before is :in_control and suite.controller() is some(next) and next != client {
-      tx.wake_all(control_passed_to(next))
-    }
-
-    Outcome { before, reply, after: suite.standing(client) }
-  })
-}
-
-fn current_standing(client: ClientId) -> Standing {
-  shared_state.read(SharedSuite, suite => suite.standing(client))
-}
-
 fn is_owed_notice(last_told: Standing, standing: Standing) -> Bool {
   last_told is :waiting(_) and standing is :in_control
 }
-
-fn control_passed_to(client: ClientId) -> tasks.Notify { control_passed.derive(Int(client)) }
 
 // The listener calls this whenever a connection ends, unless handle_connection returned normally.
 pub fn send_goodbye(socket: net.Conn, reason: listener.EndReason) {

@@ -1,7 +1,9 @@
 // Scripted editors share the deck over a simulated network, while the test watches it at each step.
 import fake_net
+import shared_state
 import sim { always }
 import test_peers { Client, PeerEvent, Step, send, with_peers }
+import ./suite { ClientId, SharedSuite }
 
 const port = 9000
 
