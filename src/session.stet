@@ -14,6 +14,7 @@ pub data Outcome { before: Standing, reply: Reply, after: Standing }
 
 pub fn open() -> Session {
   claim Suite.admit returned result.client
+  claim if succeeds { shared_state.change.calls.size == 1 }
 
   client = shared_state.change(SharedSuite, (suite, _) => {
     // Connecting changes neither the deck nor the line.
@@ -28,12 +29,15 @@ pub fn open() -> Session {
 
 pub fn Session.run(self, command: Command) -> Outcome {
   claim before Suite.handle(_, sender, sent, _) { sender == @client and sent == command }
+  claim carry_out returned result
   claim Suite.handle returned result.reply
+  claim shared_state.change.calls.size == 1
 
   carry_out(@client, command)
 }
 
 pub fn Session.standing(self) -> Standing {
+  claim Suite.standing(client: @client) returned result
   claim never uses shared_state.change
 
   shared_state.read(SharedSuite, suite => suite.standing(@client))
@@ -45,6 +49,7 @@ pub fn Session.control_passed(self) -> tasks.Notify { control_passed_to(@client)
 fn disconnect(client: ClientId) {
   claim before Suite.handle(_, sender, sent, _) { sender == client and sent is :release }
   claim Suite.handle returned _
+  claim shared_state.change.calls.size == 1
 
   _ = carry_out(client, :release)
 }

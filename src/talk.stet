@@ -27,6 +27,31 @@ pub fn handle_connection(edit connection: listener.Connection) {
 
   claim before Session.run(_, command) { last protocol.parse_command returned command }
 
+  // No line is run twice.
+  claim before Session.run(_, _) {
+    after Session.run returned _ { listener.Connection.read_line_or returned some(_) }
+  }
+
+  // It sends only the suite's own reply, an error, or a notice of control that is true.
+  claim before protocol.reply_line(reply) {
+    last Session.run returned outcome and reply == outcome.reply
+  }
+
+  claim before listener.Connection.send(_, bytes) {
+    (last protocol.reply_line returned reply and bytes == reply.bytes)
+      or (last protocol.error_line returned error and bytes == error.bytes)
+      or (bytes == protocol.granted_line.bytes and was_found_in_control())
+  }
+
+  // It never hangs up on a client that's in line. Only a failed read or write ends that connection.
+  claim if succeeds {
+    not Session.run called or (last Session.run returned outcome and outcome.after is :not_in_line)
+  }
+
+  claim if fails {
+    listener.Connection.read_line_or failed _ or listener.Connection.send failed _
+  }
+
   // When it ends, its own client is released, and nobody else.
   claim after session.open() returned opened { session.disconnect(opened.client) called }
   claim if succeeds or fails { session.disconnect.calls.size == 1 }
@@ -62,6 +87,11 @@ pub fn handle_connection(edit connection: listener.Connection) {
     connection.send(protocol.reply_line(outcome.reply))
     last_told = outcome.after
   }
+}
+
+spec fn was_found_in_control() -> Bool {
+  last Session.standing returned :in_control
+    or (last Session.run returned outcome and outcome.before is :in_control)
 }
 
 fn is_owed_notice(last_told: Standing, standing: Standing) -> Bool {
