@@ -1,7 +1,7 @@
 // The text of the commands and the replies.
 import ./deck { Display }
 import ./suite { Command, Reply, Standing }
-import ./timecode { Frames, Timecode }
+import ./timecode { Frames, Timecode, spells }
 
 pub table BadLine       | message: Str {
   unknown_command       | "unknown command"
@@ -17,6 +17,10 @@ pub table BadLine       | message: Str {
 pub const granted_line = "granted\n"
 
 pub fn parse_command(line: [u8]) -> Command {
+  // A typo is never taken for a command, and a cue has the point and the preroll that were typed.
+  claim never panics
+  claim if succeeds { says(line.word_list(), result) }
+
   text = line.utf8() else fail BadLine.unknown_command
   match text.words().list() {
     ["request"] => :request
@@ -64,5 +68,21 @@ fn standing_text(standing: Standing) -> Text {
     :in_control => "in-control"
     :waiting(place) => "waiting {place}"
     :not_in_line => "not-in-line"
+  }
+}
+
+// This is the specification that the claims use. It shares nothing with the code above.
+spec fn says(words: [[u8]], command: Command) -> Bool {
+  match command {
+    :request => words.size == 1 and words[0] == "request"
+    :release => words.size == 1 and words[0] == "release"
+    :status => words.size == 1 and words[0] == "status"
+    :operate(:play) => words.size == 1 and words[0] == "play"
+    :operate(:stop) => words.size == 1 and words[0] == "stop"
+    :operate(:record) => words.size == 1 and words[0] == "record"
+    :operate(:cue(point, preroll)) => words.size == 3
+      and words[0] == "cue"
+      and spells(words[1], point)
+      and parsed_int(words[2]) == preroll
   }
 }

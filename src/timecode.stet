@@ -95,6 +95,12 @@ pub fn Timecode.plus(self, distance: Frames) -> Timecode {
 // Reads `HH:MM:SS;FF`. A colon before the frames is refused, since it marks non-drop timecode,
 // which names a different frame.
 pub fn parse(text: Str) -> Timecode {
+  claim never panics
+  claim if succeeds { spells(text, result) }
+  claim every timecode: Timecode {
+    if spells(text, timecode) { succeeds }
+  }
+
   [h1, h2, ':', m1, m2, ':', s1, s2, ';', f1, f2] = text.bytes else fail BadTimecode.malformed
   Timecode(two_digits(h1, h2), two_digits(m1, m2), two_digits(s1, s2), two_digits(f1, f2))
 }
@@ -106,6 +112,8 @@ fn two_digits(tens: u8, ones: u8) -> Int {
 
 pub Timecode is Shown {
   fn text(self) -> Text {
+    claim spells(result, self)
+
     "{@hours.zero_pad(2)}:{@minutes.zero_pad(2)}:{@seconds.zero_pad(2)};{@frames.zero_pad(2)}"
   }
 }
@@ -122,6 +130,22 @@ spec fn is_label(hours: Int, minutes: Int, seconds: Int, frames: Int) -> Bool {
 
 spec fn is_skipped(minutes: Int, seconds: Int, frames: Int) -> Bool {
   seconds == 0 and (frames == 0 or frames == 1) and minutes % 10 != 0
+}
+
+// The text is the timecode's `HH:MM:SS;FF`.
+pub spec fn spells(text: [u8], timecode: Timecode) -> Bool {
+  text.size == 11
+    and text[2] == ':'
+    and text[5] == ':'
+    and text[8] == ';'
+    and are_digits_of(text[0], text[1], timecode.hours)
+    and are_digits_of(text[3], text[4], timecode.minutes)
+    and are_digits_of(text[6], text[7], timecode.seconds)
+    and are_digits_of(text[9], text[10], timecode.frames)
+}
+
+spec fn are_digits_of(tens: Int, ones: Int, number: Int) -> Bool {
+  tens == Int('0') + number / 10 and ones == Int('0') + number % 10
 }
 
 pub spec data Label { hours: Int, minutes: Int, seconds: Int, frames: Int }
