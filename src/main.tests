@@ -111,6 +111,63 @@ test "a typo costs nobody their control or their place" with scenarios {
   })
 }
 
+// Records for 60 frames with Ann in control and Bo waiting, and expects that `interrupt` made no
+// difference to the deck or to them.
+fn record_through(interrupt: fn()) {
+  line_up(["ann", "bo"])
+  started_ms = checkpoint().at
+  expect send("ann", "record\n") == "ok recording 00:00:00;00\n"
+  interrupt()
+  wait(Duration.from_ms(started_ms + 2020 - checkpoint().at))  // This is the middle of frame 60.
+  expect send("ann", "status\n") == "ok recording 00:00:02;00 in-control\n"
+  expect send("bo", "request\n") == "ok waiting 1\n"
+}
+
+test "a bad line doesn't disturb a recording, whoever sends it" with scenarios {
+  sender = each("ann", "bo", "stranger")
+  (line, message) = each(
+    (copy "stpo".bytes, "unknown command"),
+    (copy "STOP".bytes, "unknown command"),
+    (copy "stop now".bytes, "unknown command"),
+    (copy "".bytes, "unknown command"),
+    (concat(["stop", [0xff]]), "unknown command"),
+    (copy "cue".bytes, "usage: cue HH:MM:SS;FF PREROLL"),
+    (copy "cue 01:00:00:00 5".bytes, "a drop-frame timecode is written HH:MM:SS;FF"),
+    (copy "cue 24:00:00;00 5".bytes, "a timecode runs from 00:00:00;00 to 23:59:59;29"),
+    (copy "cue 01:01:00;00 5".bytes, "drop-frame timecode skips that label"),
+    (copy "cue 01:00:00;00 x".bytes, "a preroll is a whole number of frames"),
+    (copy "cue 01:00:00;00 9223372036854775808".bytes, "the preroll is too large"),
+  )
+  with_server(() => record_through(() => {
+    expect write_bytes(sender, concat([line, "\n"]), 1s).bytes() == "error {message}\n"
+  }))
+}
+
+// The listener closes a connection that begins this way.
+test "a web request pasted by the controller doesn't end a recording" with scenarios {
+  with_server(() => record_through(() => {
+    expect send("ann", "GET / HTTP/1.1\r\n") == "error unknown command\n"
+  }))
+}
+
+test "a recording goes on when another client is thrown out" with scenarios {
+  with_server(() => record_through(() => {
+    expect send("cy", "request\n") == "ok waiting 2\n"
+    expect send("cy", "stop".pad_end(257) + "\n") == "bye line too long\n"
+    expect send("di", "request\n") == "ok waiting 2\n"
+  }))
+}
+
+test "a command that a disconnect cuts short isn't carried out" with scenarios {
+  with_server(() => {
+    line_up(["ann", "bo"])
+    expect send("ann", "cue 01:00:00;00 15") == ""  // The preroll was to be 150.
+    close("ann")
+    expect receive("bo") == "granted\n"
+    expect send("bo", "status\n") == "ok stopped 00:00:00;00 in-control\n"
+  })
+}
+
 test "a cue parks the deck its preroll before the cue point" with scenarios {
   with_server(() => {
     expect send("ann", "status\n") == "ok stopped 00:00:00;00 not-in-line\n"
