@@ -7,7 +7,16 @@ import ./suite { ClientId, SharedSuite }
 
 const port = 9000
 
-with fake_net, SharedSuite = suite.new()
+// The editors that have been told that their cue, play or record was carried out.
+shared port Obeyed = Roster { add, has }
+
+type Roster { clients: List<ClientId> = [] }
+
+fn Roster.add(edit self, client: ClientId) { @clients.push(client) }
+
+fn Roster.has(self, client: ClientId) -> Bool { @clients.has(client) }
+
+with fake_net, SharedSuite = suite.new(), Obeyed = Roster {}
 
 fn serve() -> Bool {
   listener.serve(
@@ -25,6 +34,12 @@ const ann = ClientId(1)
 const bo = ClientId(2)
 const cy = ClientId(3)
 
+table id_of(name: Str) -> ClientId {
+  "ann" => ann
+  "bo"  => bo
+  else  => cy
+}
+
 // The editor connects at its turn, and its script starts at one second, as everyone's does.
 fn editor(name: Str, turn: Int, script: [Step]) -> Client {
   dial = Step { after_ms: turn * 100, action: :dial(port) }
@@ -33,14 +48,19 @@ fn editor(name: Str, turn: Int, script: [Step]) -> Client {
 }
 
 // In these tests only Ann cues, only Bo plays and only Cy records, so the deck shows who changed
-// it.
+// it. No controller stops what it has started, so after that, someone else must have.
 fn is_deck_as_its_controller_left_it() -> Bool {
-  shared_state.read(SharedSuite, suite => match suite.deck {
-    :stopped(_) => true
-    :cued(_) => suite.controller() == ann
-    :playing(_) => suite.controller() == bo
-    :recording(_) => suite.controller() == cy
-  })
+  (deck, controller) = shared_state.read(SharedSuite, suite => (suite.deck, suite.controller()))
+  match deck {
+    :stopped(_) => not (controller is some(client) and Obeyed.has(client))
+    :cued(_) => controller == ann
+    :playing(_) => controller == bo
+    :recording(_) => controller == cy
+  }
+}
+
+fn is_obeyed(reply: Str) -> Bool {
+  reply.words().list() is ["ok", "cued" | "playing" | "recording", _]
 }
 
 // Runs the editors, and returns the lines that each one was sent.
@@ -53,6 +73,7 @@ fn run_editors(editors: [Client], answer: fn(Str, Str) -> List<Step>) -> Map<Tex
       while test_peers.read_line(edit received) is some(line) {
         text = line.utf8_lossy()
         heard.get_or_insert(event.peer, []).push(text)
+        if is_obeyed(text) { Obeyed.add(id_of(event.peer)) }
         steps.append(answer(event.peer, text))
       }
 
@@ -132,15 +153,43 @@ test "when editors race, only the controller changes the deck, and each gets its
   _ = simulate(only: [], () => run_editors(editors, (name, line) => {
     if not asked.has(name) { asked[name] = line }
     if served.has(name) { return [] }
-    match line.words().list() {
-      ["granted"] => [send(0, own_command(name))]
-      ["ok", "cued" | "playing" | "recording", _] => {
-        served.push(name)
-        [Step { ..leave, after_ms: 5000 }]
-      }
-      else => []
-    }
+    if line == "granted" { return [send(0, own_command(name))] }
+    if not is_obeyed(line) { return [] }
+    served.push(name)
+    [Step { ..leave, after_ms: 5000 }]
   }))
 
   expect served.map(name => asked[name]) == ["ok in-control", "ok waiting 1", "ok waiting 2"]
+}
+
+// Ann and Cy meddle at the same instant, and Bo makes a typo of his own.
+test "nothing that the others do stops the deck, or takes it from its controller" {
+  leave = Step { after_ms: 3000, action: each(test_peers.Action.close, :shutdown, :reset) }
+  meddle = send(3000, "request\nstop\nstpo\ncue 01:01:00;00 0\nrelease\nrelease\nstop\nrequest\n")
+  editors = [
+    editor("ann", 1, [meddle, leave]),
+    editor("bo", 2, [send(0, "request\nplay\n"), send(3000, "stpo\n"), send(9000, "request\n")]),
+    editor("cy", 3, [meddle, send(3000, "release\nstpo\n")]),
+  ]
+  heard = simulate(only: [], () => run_editors(editors, (_, _) => []))
+  expect heard["bo"]
+    == ["ok in-control", "ok playing 00:00:00;00", "error unknown command", "ok in-control"]
+
+  // Which of them is ahead depends on the race.
+  meddled: List<Text> = [
+    "ok waiting N",
+    "refused waiting N",
+    "error unknown command",
+    "error drop-frame timecode skips that label",
+    "ok not-in-line",
+    "ok not-in-line",
+    "refused not-in-line",
+    "ok waiting N",
+  ]
+  expect heard["ann"].map(without_place) == meddled
+  expect heard["cy"].map(without_place) == meddled + ["ok not-in-line", "error unknown command"]
+}
+
+fn without_place(reply: Text) -> Text {
+  reply.replace("waiting 1", "waiting N").replace("waiting 2", "waiting N")
 }
