@@ -44,12 +44,16 @@ pub fn handle_connection(edit connection: listener.Connection) {
   }
 
   // It never hangs up on a client that's in line. Only a failed read or write ends that connection.
-  claim if succeeds {
-    not Session.run called or (last Session.run returned outcome and outcome.after is :not_in_line)
-  }
-
+  claim if succeeds { not was_left_in_line() }
   claim if fails {
     listener.Connection.read_line_or failed _ or listener.Connection.send failed _
+  }
+
+  // Nor may the listener drop that client for being silent, or to make room for another.
+  claim before listener.Connection.read_line_or(reader, _, _, _) {
+    if was_left_in_line() {
+      reader.idle_timeout == forever and reader.evict_when_full is :never
+    }
   }
 
   // When it ends, its own client is released, and nobody else.
@@ -65,7 +69,11 @@ pub fn handle_connection(edit connection: listener.Connection) {
     }
 
     // A long wait or a long recording needs no commands. TCP keepalive drops a dead client.
-    connection.idle_timeout = if last_told is :not_in_line { options.idle_timeout } else { forever }
+    is_in_line = last_told is not :not_in_line
+    connection.idle_timeout = if is_in_line { forever } else { options.idle_timeout }
+
+    // A full listener would otherwise give a slow typist's connection to a newcomer.
+    connection.evict_when_full = if is_in_line { :never } else { options.evict_when_full }
     connection.mark_idle()  // A shutdown doesn't wait for a connection that is between requests.
     line = connection.read_line_or(
       max_line_size,
@@ -77,7 +85,7 @@ pub fn handle_connection(edit connection: listener.Connection) {
       connection.send(protocol.error_line(problem))
 
       // A stranger may be speaking some other protocol, but a typo mustn't cost an editor the deck.
-      if problem is :unknown_command and last_told is :not_in_line { return }
+      if problem is :unknown_command and not is_in_line { return }
       continue
     }
 
@@ -87,6 +95,10 @@ pub fn handle_connection(edit connection: listener.Connection) {
     connection.send(protocol.reply_line(outcome.reply))
     last_told = outcome.after
   }
+}
+
+spec fn was_left_in_line() -> Bool {
+  last Session.run returned outcome and outcome.after is not :not_in_line
 }
 
 spec fn was_found_in_control() -> Bool {

@@ -18,11 +18,12 @@ fn Roster.has(self, client: ClientId) -> Bool { @clients.has(client) }
 
 with fake_net, SharedSuite = suite.new(), Obeyed = Roster {}
 
+// The server has room for just the three editors.
 fn serve() -> Bool {
   listener.serve(
     "127.0.0.1",
     port,
-    options,
+    listener.Options { ..options, max_connections: 3 },
     _ => {},
     connection => handle_connection(edit connection),
     send_goodbye,
@@ -64,11 +65,15 @@ fn is_obeyed(reply: Str) -> Bool {
 }
 
 // Runs the editors, and returns the lines that each one was sent.
-fn run_editors(editors: [Client], answer: fn(Str, Str) -> List<Step>) -> Map<Text, List<Text>> {
+fn run_editors(
+  editors: [Client],
+  answer: fn(Str, Str) -> List<Step>,
+  duration: Duration = 30s,
+) -> Map<Text, List<Text>> {
   var heard = Map<Text, List<Text>>()
   outcome = always(
     is_deck_as_its_controller_left_it,
-    () => with_peers(30s, [], editors, (event, received) => {
+    () => with_peers(duration, [], editors, (event, received) => {
       var steps = List<Step>()
       while test_peers.read_line(edit received) is some(line) {
         text = line.utf8_lossy()
@@ -192,4 +197,40 @@ test "nothing that the others do stops the deck, or takes it from its controller
 
 fn without_place(reply: Text) -> Text {
   reply.replace("waiting 1", "waiting N").replace("waiting 2", "waiting N")
+}
+
+// A terminal may send each key as it's pressed.
+test "a newcomer to a full server can't push out an editor that is silent or types slowly" {
+  typing = ["r", "e", "q", "u", "e", "s", "t", "\n"].map(key => send(11_000, key))
+  heard = run_editors(
+    [
+      editor("ann", 1, [send(0, "request\ncue 01:00:00;00 0\n")] + typing),
+      editor("bo", 2, [send(100, "request\n")] + typing),
+      editor("cy", 3, [send(200, "request\n"), send(90_000, "request\n")]),
+      Client { name: "newcomer", steps: [Step { after_ms: 80_000, action: :dial(port) }] },
+    ],
+    (_, _) => [],
+    duration: 95s,
+  )
+  expect heard["ann"] == ["ok in-control", "ok cued 01:00:00;00", "ok in-control"]
+  expect heard["bo"] == ["ok waiting 1", "ok waiting 1"]
+  expect heard["cy"] == ["ok waiting 2", "ok waiting 2"]
+  expect heard["newcomer"] == ["bye server full"]
+}
+
+test "a newcomer to a full server takes the place of a client that has sent nothing" {
+  heard = run_editors(
+    [
+      editor("ann", 1, [send(0, "request\n")]),
+      editor("bo", 2, []),
+      editor("cy", 3, [send(100, "request\n")]),
+      Client {
+        name: "newcomer",
+        steps: [Step { after_ms: 10_000, action: :dial(port) }, send(100, "request\n")],
+      },
+    ],
+    (_, _) => [],
+  )
+  expect heard["ann"] == ["ok in-control"] and heard["cy"] == ["ok waiting 1"]
+  expect heard["newcomer"] == ["ok waiting 2"]
 }
