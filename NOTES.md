@@ -5,14 +5,17 @@
 - **What place is told to a client that never asked for control?** Here it's told `not-in-line`, and the refused command doesn't put it in line.
 - **Does `record` after a cue wait for the cue point?** Here it doesn't: it records at once, from where the deck is parked. To keep the preroll intact, an editor sends `play`, and then `record` at the cue point.
 - **May a silent controller keep the deck forever?** Here it may, since a long recording needs no commands, and the spec passes control on only at a release or a disconnect.
+- **How long should the deck keep rolling for a controller whose machine has vanished?** Here it's three minutes, and the line waits meanwhile. With less, the deck would be free sooner, but a shorter network outage would end a recording.
 
 ## Rules that must always hold
 1. Nothing that I send changes the deck unless I'm in control. I'm refused, and told my place in line.
 2. Nobody who asked for control after me gets it before me, and nobody else can take away my control or my place.
-3. When the controller releases or disconnects, the deck stops, and the next in line has control.
+3. When the controller releases or disconnects, the deck stops, and the next in line has control. A controller whose machine has vanished counts as disconnected after about three minutes.
 4. A valid timecode, turned into a frame count and back, is the same timecode.
 5. The deck never parks on a skipped label, or shows one.
 6. The deck parks exactly where stepping back from my cue point, one frame at a time, would take it.
+7. Two connections never count as one client.
+8. A typo never changes the deck, or costs me my control or my place.
 
 ## Other rules
 - A free deck still has to be asked for with `request`.

@@ -40,6 +40,12 @@ Each command is one line, in lower case, and gets one line in reply.
 - A line that isn't a valid command, such as a cue to a skipped label, gets `error` and the reason.
 - The server sends two lines without being asked: `granted`, when control passes to a waiting client, and `bye` with a reason, when it ends a connection.
 
+## When an editor's machine vanishes
+
+A machine that loses power or its network can't say so. The server drops a client once its machine has acknowledged nothing for three minutes, give or take a few seconds, and that counts as a disconnect. Until then the deck keeps rolling and the line waits. If control passes to a client that has vanished but hasn't been dropped yet, the line waits up to three minutes from then. An outage of under 100 seconds costs a silent editor nothing.
+
+These times are Linux's. On a system without TCP's user timeout, a client that was sent a line as it vanished lasts until the system gives up resending it.
+
 ## What's proved
 
 - A command from anyone not in control never changes the deck. If it's a cue, play, stop or record, it's refused with the sender's true place in line.

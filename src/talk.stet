@@ -1,5 +1,6 @@
 // Handles one connection: it reads each line, has the suite carry it out, and sends the reply.
 import net
+import sockets { SocketOption, Sockets }
 import tasks
 import server/listener
 import ./protocol
@@ -7,6 +8,11 @@ import ./session { Session }
 import ./suite { Standing }
 
 const max_line_size = 256
+
+// A client is dropped once its machine has acknowledged nothing for this long.
+const vanish_timeout = 180s
+const first_probe_after = 60s
+const probe_interval = 10s
 
 pub const options: listener.Options = listener.Options {
   max_connections: 10_000,
@@ -60,6 +66,7 @@ pub fn handle_connection(edit connection: listener.Connection) {
   claim after session.open() returned opened { session.disconnect(opened.client) called }
   claim if succeeds or fails { session.disconnect.calls.size == 1 }
 
+  drop_if_peer_vanishes(connection.socket)
   client = session.open()
   var last_told: Standing = :not_in_line
   loop {
@@ -68,7 +75,7 @@ pub fn handle_connection(edit connection: listener.Connection) {
       last_told = :in_control
     }
 
-    // A long wait or a long recording needs no commands. TCP keepalive drops a dead client.
+    // A long wait or a long recording needs no commands.
     is_in_line = last_told is not :not_in_line
     connection.idle_timeout = if is_in_line { forever } else { options.idle_timeout }
 
@@ -94,6 +101,24 @@ pub fn handle_connection(edit connection: listener.Connection) {
     if is_owed_notice(last_told, outcome.before) { connection.send(protocol.granted_line) }
     connection.send(protocol.reply_line(outcome.reply))
     last_told = outcome.after
+  }
+}
+
+// Keepalive probes go only to a quiet connection. While a line such as `granted` is waiting to be
+// acknowledged, it's the user timeout that applies, and without one Linux tries for 15 minutes.
+fn drop_if_peer_vanishes(socket: net.Conn) {
+  probes = (vanish_timeout - first_probe_after).ms() / probe_interval.ms()
+  set_option(socket, :keepalive_idle, :time(first_probe_after))
+  set_option(socket, :keepalive_interval, :time(probe_interval))
+  set_option(socket, :keepalive_probes, :number(probes))
+  set_option(socket, :user_timeout, :time(vanish_timeout))
+}
+
+// A client is still served on a system that lacks the option.
+fn set_option(socket: net.Conn, option: SocketOption, value: sockets.OptionValue) {
+  if Sockets.set_option(socket, option, value) is :failed(problem)
+      and problem is not :absent | :closed {
+    Log.line("couldn't set {option.name}, so a vanished client may be dropped late: {problem}")
   }
 }
 

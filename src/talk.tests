@@ -234,3 +234,15 @@ test "a newcomer to a full server takes the place of a client that has sent noth
   expect heard["ann"] == ["ok in-control"] and heard["cy"] == ["ok waiting 1"]
   expect heard["newcomer"] == ["ok waiting 2"]
 }
+
+// The simulated network has no TCP timers. slow/vanish.py watches the real ones fire.
+test "every connection is set to be dropped three minutes after its machine vanishes" {
+  _ = run_editors([editor("ann", 1, [send(0, "request\n")])], (_, _) => [])
+  expect Sockets.set_option.calls.map(call => (call.args.what, call.args.value)) == [
+    (:keepalive_idle, :time(60s)),
+    (:keepalive_interval, :time(10s)),
+    (:keepalive_probes, :number(12)),
+    (:user_timeout, :time(180s)),
+  ]
+  expect Sockets.set_option.calls.all(call => call.result == :done)
+}
