@@ -2,6 +2,7 @@
 // race can be repeated.
 import tasks
 import server/scenarios { checkpoint, close, send_sigterm, wait, write_bytes }
+import ./timecode
 
 fn with_server(scenario: fn()) {
   scenarios.run(main, settings: ["--listen", "127.0.0.1:8090"], scenario)
@@ -285,5 +286,116 @@ test "whatever fails, the deck is stopped and free once its editors have gone" w
     wait(1s)
     expect send("ann", "request\n") == "ok in-control\n"
     expect send("ann", "status\n").starts_with("ok stopped ")
+  })
+}
+
+type Editor = ann | bo | cy
+
+table Action | line: Str {
+  request    | "request"
+  release    | "release"
+  cue        | "cue 00:01:00;02 10"
+  play       | "play"
+  record     | "record"
+  stop       | "stop"
+  typo       | "stpo"
+  bad_cue    | "cue 00:01:00;00 10"
+  hang_up    | ""
+}
+
+type Actions = List<(Editor, Action)> where it.size <= 20
+
+// The server as README.md describes it. The tape's position is a frame count.
+type Model {
+  line: List<Editor> = [],
+  owed_notice: Editor? = none,
+  mode: Text = "stopped",
+  start: Int = 0,
+  rolling_since_ms: Int? = none,
+}
+
+fn Model.position(self, now_ms: Int) -> Int {
+  @start + (now_ms - (@rolling_since_ms else now_ms)) * 30 / 1001
+}
+
+fn Model.display(self, now_ms: Int) -> Text {
+  "{@mode} {timecode.from_frame_count(@position(now_ms))}"
+}
+
+fn Model.standing(self, editor: Editor) -> Text {
+  place = @line.find(editor) else return "not-in-line"
+  if place == 0 { "in-control" } else { "waiting {place}" }
+}
+
+fn Model.park(edit self, mode: Str, position: Int) {
+  @mode = mode
+  @start = position
+  @rolling_since_ms = none
+}
+
+fn Model.leave(edit self, editor: Editor, now_ms: Int) {
+  if @line.first() == editor {
+    @park("stopped", @position(now_ms))
+    @owed_notice = @line.get(1)
+  }
+
+  @line.retain(other => other != editor)
+}
+
+// Takes an action, and returns the reply.
+fn Model.act(edit self, editor: Editor, action: Action, now_ms: Int) -> Text {
+  match action {
+    :request => if not @line.has(editor) { @line.push(editor) }
+    :release | :hang_up => @leave(editor, now_ms)
+    :typo => return "error unknown command\n"
+    :bad_cue => return "error drop-frame timecode skips that label\n"
+    _ if @line.first() != editor => return "refused {@standing(editor)}\n"
+    :cue => @park("cued", 1790)
+    :stop => @park("stopped", @position(now_ms))
+    :play | :record => {
+      @mode = if action is :play { "playing" } else { "recording" }
+      @rolling_since_ms = @rolling_since_ms else now_ms
+    }
+  }
+
+  "ok {if action is :request | :release { @standing(editor) } else { @display(now_ms) }}\n"
+}
+
+// Returns the time. A line takes a millisecond or two to arrive, so one that's sent at the edge of
+// a frame could land on either side.
+fn wait_for_mid_frame(model: Model) -> Int {
+  if model.rolling_since_ms is some(since_ms) {
+    elapsed_ms = checkpoint().at - since_ms
+    next_frame = elapsed_ms * 30 / 1001 + 1
+    wait(Duration.from_ms(next_frame * 1001 / 30 + 16 - elapsed_ms))
+  }
+
+  checkpoint().at
+}
+
+test "every line that the server sends agrees with a plain model" (actions: Actions)
+    with scenarios {
+  with_server(() => {
+    // Beginning with a recording and a line gives even a short list something to disturb.
+    opening: List<(Editor, Action)> = [(:ann, :request), (:bo, :request), (:ann, :record)]
+    var model = Model {}
+    for (editor, action) in opening + actions {
+      expected = model.act(editor, action, wait_for_mid_frame(model))
+      if action is not :hang_up {
+        reply = write_bytes(editor.name, "{action.line}\n", 1s)
+        expect reply.bytes().utf8_lossy() == expected
+        expect reply.is_closed() == (action is :typo and not model.line.has(editor))
+      }
+
+      if action is :hang_up or (action is :typo and not model.line.has(editor)) {
+        close(editor.name)
+      }
+
+      if model.owed_notice.take() is some(next) { expect receive(next.name) == "granted\n" }
+      for other in Editor.all {
+        status = "ok {model.display(wait_for_mid_frame(model))} {model.standing(other)}\n"
+        expect send(other.name, "status\n") == status
+      }
+    }
   })
 }
