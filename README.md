@@ -48,20 +48,43 @@ These times are Linux's. On a system without TCP's user timeout, a client that w
 
 ## What's proved
 
+**The deck and the line**
+
 - A command from anyone not in control never changes the deck. If it's a cue, play, stop or record, it's refused with the sender's true place in line.
 - A client joins the line at the back, and holds one place. Nothing that another client sends can take away its control or its place, or move it back.
 - When the controller releases, the deck stops and the client that has waited longest has control. The deck is stopped whenever nobody is in control.
+- The controller's `play` and `record` roll the tape from where it is, at 30,000 frames in 1,001 seconds, and its `stop` holds the tape where it is. Only a cue makes the tape jump.
+- `status` gives the deck's true mode and position, and the sender's true place. Neither it nor `request` changes the deck.
+- No command can panic while it's being parsed, or applied to the deck and the line.
+
+**Timecode**
+
 - Every valid drop-frame timecode, turned into a frame count and back, is the same timecode.
 - No timecode that the deck holds or shows is a skipped label.
 - The controller's cue parks the deck exactly where stepping back from the cue point, one frame at a time, would take it, for every cue point and preroll.
+- A timecode is written as its own `HH:MM:SS;FF`, and that text, and no other, is read as that timecode.
+
+**Connections**
+
+- No two connections are given the same id. Each acts only under its own, and nothing but a connection can reach the deck or the line.
+- While it lasts, a connection runs only the command that its latest line spells, and at most once. So a bad line changes nothing, whoever sends it.
+- A client that's in line is disconnected only when reading from it or writing to it fails, and not for a typo. Its reads are set to have no idle timeout, and not to give way to a newcomer.
+- When a connection ends, its own client is released, and nobody else.
+- The reply to a command is made from what the suite answered, and `granted` is sent only to a client that was found to be in control.
+
+## Where the proofs stop
+
+They begin with the lines that Stet's listener has read, and end with the text that's handed to it. They take for granted that the listener keeps to its settings, that changes to the shared state happen one at a time, and that memory doesn't run out. They don't cover a connection that's stopped by a panic or a resource limit. Its place is released by a cleanup, which no test forces.
+
+The count of connections is checked for overflow at run time, so after 2^63 of them a new one would fail, and not reuse an id.
 
 ## What's only tested
 
-The proofs are about commands once they've been read, and replies before they're written. These are only tested:
+- That every valid command is accepted, carried out and answered.
+- The wording of replies and errors, apart from a timecode's text.
+- That `granted` is always sent when control passes, just once, and before any reply that depends on it.
+- That a close or a reset is noticed, and that a line which it cuts short isn't run.
+- Timeouts, limits, a full server and shutting down.
+- That a vanished machine is dropped in time. `stet test` checks the socket's settings. slow/vanish.py waits three minutes for the real timers, so it's run by hand.
 
-- Reading and writing the lines, including a timecode's text, and telling which client sent each.
-- That a disconnect counts as a release, and that `granted` is sent once, before any reply that depends on it.
-- What play, record and stop do, and the speed of the tape.
-- Timeouts, limits and shutting down.
-
-The tests include every label of the day, a model of the line, scripted editors that race while the deck is watched at every step, and 10,000 editors on the built server.
+The tests include every label of the day, models of the line and of the whole server, bad lines in the middle of a recording, scripted editors that race while the deck is watched at every step, and 10,000 editors on the built server.
