@@ -15,7 +15,7 @@
 5. The deck never parks on a skipped label, or shows one.
 6. The deck parks exactly where stepping back from my cue point, one frame at a time, would take it.
 7. Two connections never count as one client.
-8. A typo never changes the deck, or costs me my control or my place.
+8. A typo never changes the deck, or costs me my control or my place, so long as its line is within the limits below.
 
 ## Other rules
 - A free deck still has to be asked for with `request`.

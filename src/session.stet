@@ -55,6 +55,8 @@ fn disconnect(client: ClientId) {
 }
 
 fn carry_out(client: ClientId, command: Command) -> Outcome {
+  claim shared_state.change<Suite, Outcome> returned result
+
   shared_state.change(SharedSuite, (suite, tx) => {
     // Nothing that's done for any other client changes the controller's deck.
     claim if (old suite).standing(client) is not :in_control { suite.deck == (old suite).deck }

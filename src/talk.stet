@@ -32,6 +32,9 @@ pub fn handle_connection(edit connection: listener.Connection) {
   }
 
   claim before Session.run(_, command) { last protocol.parse_command returned command }
+  claim before Session.run(_, _) {
+    after listener.Connection.read_line_or returned some(_) { protocol.parse_command called }
+  }
 
   // No line is run twice.
   claim before Session.run(_, _) {
