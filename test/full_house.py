@@ -1,46 +1,11 @@
 #!/usr/bin/env python3
 """Fills the built server with as many editors as it admits, and passes the deck down the line."""
-import os
-import resource
-import socket
-import subprocess
-import sys
+from editors import Editor, allow_connections, running_server
 
 EDITORS = 10_000
-FILES_NEEDED = EDITORS + 1000
 
-_, max_files = resource.getrlimit(resource.RLIMIT_NOFILE)
-if max_files != resource.RLIM_INFINITY and max_files < FILES_NEEDED:
-    with open(os.environ["SKIP_FILE"], "w") as reason:
-        reason.write(f"a process may open only {max_files} files")
-    sys.exit(0)
-resource.setrlimit(resource.RLIMIT_NOFILE, (FILES_NEEDED, max_files))
-
-port = int(os.environ["PORT"])
-
-
-class Editor:
-    def __init__(self):
-        self.socket = socket.create_connection(("127.0.0.1", port), timeout=30)
-        self.input = self.socket.makefile()
-
-    def send(self, line):
-        self.socket.sendall(f"{line}\n".encode())
-
-    def expect(self, expected):
-        line = self.input.readline()
-        assert line == f"{expected}\n", f"expected {expected!r}, but got {line!r}"
-
-    def close(self):
-        self.input.close()
-        self.socket.close()
-
-
-server = subprocess.Popen(
-    [os.environ["PROGRAM"], "--listen", f"127.0.0.1:{port}"], stdout=subprocess.PIPE
-)
-try:
-    assert server.stdout.readline().startswith(b"listening on ")
+allow_connections(EDITORS)
+with running_server():
     editors = []
     for place in range(EDITORS):
         editor = Editor()
@@ -66,6 +31,3 @@ try:
     editors[-1].expect("granted")
     editors[-1].send("status")
     editors[-1].expect("ok stopped 00:00:59;29 in-control")
-finally:
-    server.kill()
-    server.wait()
