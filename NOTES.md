@@ -18,6 +18,7 @@
 8. A typo never changes the deck, or costs me my control or my place, so long as its line is within the limits below.
 
 ## Other rules
+- Requests count in the order that the server reads them. Two that arrive within a few milliseconds of each other, or while its machine is stalled, may be read in either order.
 - A free deck still has to be asked for with `request`.
 - A cue takes no time, and ends any play or recording. Any operation is allowed in any mode.
 - The tape is a 24-hour loop, so playing past 23:59:59;29 comes to 00:00:00;00. A recording stores nothing.

@@ -81,10 +81,11 @@ The count of connections is checked for overflow at run time, so after 2^63 of t
 ## What's only tested
 
 - That every valid command is accepted, carried out and answered, and that all connections share one deck.
+- That requests are read in the order that they arrive, apart from near ties. The proved order of the line is the order in which they were read.
 - The wording of replies and errors, apart from a timecode's text.
 - That `granted` is always sent when control passes, just once, and before any reply that depends on it.
 - That a close or a reset is noticed, and that a line which it cuts short isn't run.
 - Timeouts, limits, a full server and shutting down.
 - That a vanished machine is dropped in time. `stet test` checks the socket's settings. slow/vanish.py waits three minutes for the real timers, so it's run by hand.
 
-The tests include every label of the day, models of the line and of the whole server, bad lines in the middle of a recording, scripted editors that race while the deck is watched at every step, and 10,000 editors on the built server.
+The tests include every label of the day, models of the line and of the whole server, bad lines in the middle of a recording, scripted editors that race while the deck is watched at every step, and, on the built server, crowds that ask all at once and a full house of 10,000 editors.

@@ -17,6 +17,7 @@ const probe_interval = 10s
 pub const options: listener.Options = listener.Options {
   max_connections: 10_000,
   files_per_connection: 0,
+  queues_new_callers: false,  // The listener's own queue lets later clients go first.
   read_timeout: 60s,  // This still limits half a line from a client whose idle timeout is off.
   shutdown_timeout: 4s,
   limits: tasks.Limits { cpu: :per_slice(10s), memory: 1 << 20 },
