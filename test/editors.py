@@ -41,9 +41,9 @@ def allow_connections(count):
 
 
 @contextlib.contextmanager
-def running_server():
+def running_server(log=None):
     server = subprocess.Popen(
-        [os.environ["PROGRAM"], "--listen", f"127.0.0.1:{PORT}"], stdout=subprocess.PIPE
+        [os.environ["PROGRAM"], "--listen", f"127.0.0.1:{PORT}"], stdout=subprocess.PIPE, stderr=log
     )
     try:
         assert server.stdout.readline().startswith(b"listening on ")

@@ -1,12 +1,23 @@
 #!/usr/bin/env python3
 """Has strangers flood the built server, which has little memory, in the middle of a recording."""
 import os
+import random
 import socket
+import tempfile
 import time
 
 from editors import PORT, Editor, allow_connections, running_server
 
 STRANGERS = 1000
+LINES = [
+    b"",
+    b"cue",
+    b"cue 01:00:00;00 5",
+    b"record",
+    b"release\nrequest",
+    b"status",
+    b"status".ljust(256),
+]
 
 os.environ["STET_MEMORY"] = "32M"
 
@@ -15,9 +26,9 @@ def flood(commands):
     """Connects a stranger that sends as much as it can, and reads none of its replies."""
     stranger = socket.socket()
     stranger.setsockopt(socket.SOL_SOCKET, socket.SO_RCVBUF, 2048)
-    stranger.connect(("127.0.0.1", PORT))
-    stranger.setblocking(False)
     try:
+        stranger.connect(("127.0.0.1", PORT))
+        stranger.setblocking(False)
         stranger.send(commands)
     except ConnectionError:
         pass  # The server is full, and has turned it away.
@@ -45,6 +56,20 @@ def record_through(commands):
         stranger.close()
 
 
+def drawn_commands(seed):
+    draw = random.Random(seed)
+    lines = draw.choices(draw.sample(LINES, draw.randint(2, 3)), k=50_000)
+    return b"\n".join(lines)
+
+
 allow_connections(STRANGERS)
-with running_server():
-    record_through(b"request\n" + b"\n" * 200_000)
+floods = [(line + b"\n") * 200_000 for line in LINES] + [drawn_commands(seed) for seed in range(3)]
+for commands in floods:
+    with tempfile.TemporaryFile("w+") as log:
+        with running_server(log):
+            record_through(b"request\n" + commands[:400_000])
+
+        # When memory runs out, it's luck whose connection is stopped, so none may be.
+        log.seek(0)
+        stops = [line for line in log if line.startswith("task stopped")]
+        assert not stops, f"in a flood of {commands[:30]}, {stops[0]}"
