@@ -30,4 +30,4 @@
 - A client that isn't in line is disconnected after 60 seconds of silence. One that's in line may stay silent.
 - Any client, even the controller, is disconnected if it sends a line of over 256 bytes, stalls for 60 seconds partway through a line, or leaves its replies backed up for 60 seconds.
 - A client that closes only its sending side has disconnected, once the commands that it sent have been answered.
-- At most 10,000 clients are connected at once, or fewer if the process can't open that many files. The next is told `bye server full`, unless room can be made by dropping a client that isn't in line, and has either never sent anything or spent over 60 seconds on one line.
+- At most 10,000 clients are connected at once, or fewer if the process can't open that many files or has less than 512 KB of memory for each. The next is told `bye server full`, unless room can be made by dropping a client that isn't in line, and has either never sent anything or spent over 60 seconds on one line.

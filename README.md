@@ -9,6 +9,8 @@ A TCP server where editors queue, first come, first served, for control of one s
 
 Connect with any line-based client, such as `nc 127.0.0.1 9000`. There's no sign-in, so anyone who can reach the address can join the line. Nothing is saved: the deck starts stopped at 00:00:00;00.
 
+The server admits one client for each 512 KB of its memory limit, up to 10,000, so that a flood from some can't starve the rest. The limit is `STET_MEMORY`, as in `STET_MEMORY=256M`, or else the container's or the machine's memory.
+
 Here are two editors, with what each sends and what it gets back:
 
     ann> request                ok in-control
@@ -86,6 +88,7 @@ The count of connections is checked for overflow at run time, so after 2^63 of t
 - That `granted` is always sent when control passes, just once, and before any reply that depends on it.
 - That a close or a reset is noticed, and that a line which it cuts short isn't run.
 - Timeouts, limits, a full server and shutting down.
+- That a flood of commands from other clients can't use up the memory and end a recording.
 - That a vanished machine is dropped in time. `stet test` checks the socket's settings. slow/vanish.py waits three minutes for the real timers, so it's run by hand.
 
 The tests include every label of the day, models of the line and of the whole server, bad lines in the middle of a recording, scripted editors that race while the deck is watched at every step, and, on the built server, crowds that ask all at once and a full house of 10,000 editors.

@@ -17,6 +17,7 @@ const probe_interval = 10s
 pub const options: listener.Options = listener.Options {
   max_connections: 10_000,
   files_per_connection: 0,
+  memory_per_connection: 256 << 10,  // A client that never reads holds about 200 KB in buffers.
   queues_new_callers: false,  // The listener's own queue lets later clients go first.
   read_timeout: 60s,  // This still limits half a line from a client whose idle timeout is off.
   shutdown_timeout: 4s,

@@ -1,8 +1,13 @@
 #!/usr/bin/env python3
 """Fills the built server with as many editors as it admits, and passes the deck down the line."""
+import os
+
 from editors import Editor, allow_connections, running_server
 
 EDITORS = 10_000
+
+# The server admits fewer under a lower limit, though these editors use only about 140 MB.
+os.environ["STET_MEMORY"] = "5G"
 
 allow_connections(EDITORS)
 with running_server():
