@@ -14,12 +14,17 @@ pub data Outcome { before: Standing, reply: Reply, after: Standing }
 
 pub fn open() -> Session {
   claim Suite.admit returned result.client
+  claim shared_state.change<Suite, ClientId> returned result.client
   claim if succeeds { shared_state.change.calls.size == 1 }
 
   client = shared_state.change(SharedSuite, (suite, _) => {
     // Connecting changes neither the deck nor the line.
     claim suite.deck == (old suite).deck
     claim every other: ClientId { suite.standing(other) == (old suite).standing(other) }
+
+    // The id comes from the shared suite, which remembers it. One from a copy would be given again.
+    claim before Suite.admit(found) { identical(found, old suite) and not Suite.admit called }
+    claim any Suite.admit(left) returned admitted { identical(left, suite) and admitted == result }
 
     suite.admit()
   })
