@@ -76,7 +76,7 @@ These times are Linux's. On a system without TCP's user timeout, a client that w
 
 ## Where the proofs stop
 
-They begin with the lines that Stet's listener has read, and end with the text that's handed to it. They take for granted that the listener keeps to its settings, that changes to the shared state happen one at a time, and that memory doesn't run out. They don't cover a connection that's stopped by a panic or a resource limit. Its place is released by a cleanup, which no test forces.
+They begin with the lines that Stet's listener has read, and end with the text that's handed to it. They take for granted that the listener keeps to its settings, that changes to the shared state happen one at a time, and that memory doesn't run out. They don't cover a connection that's stopped by a panic or a resource limit. Its place is released by a cleanup, which is only tested.
 
 The count of connections is checked for overflow at run time, so after 2^63 of them a new one would fail, and not reuse an id.
 

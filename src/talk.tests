@@ -235,6 +235,58 @@ test "a newcomer to a full server takes the place of a client that has sent noth
   expect heard["newcomer"] == ["ok waiting 2"]
 }
 
+// Five seconds into a connection, this stops it wherever it's waiting, so only cleanups run.
+fn handle_until_stopped(edit connection: listener.Connection, is_out_of_memory: Bool) {
+  tasks.cancel_when(
+    () => handle_connection(edit connection),
+    () => {
+      if tasks.sleep(5020ms) is not :woke { return }  // This ends in the middle of a frame.
+      if not is_out_of_memory { panic("a bug") }
+      hoard = List.filled(16 << 20, u8(1))
+      _ = tasks.sleep(1h)
+      Log.line("the limit on memory let a connection hold {hoard.size} bytes")
+    },
+  )
+}
+
+test "a controller that's stopped by a panic or a limit is released" {
+  is_out_of_memory = each(false, true)
+  sim.allow_panics(1)
+  editors = [
+    editor("ann", 1, [send(0, "request\nrecord\n")]),
+    Client {
+      name: "bo",
+      steps: [
+        Step { after_ms: 4000, action: :dial(port) },
+        send(100, "request\n"),
+        send(2000, "status\n"),
+      ],
+    },
+  ]
+  var heard = List<Text>()
+  _ = with_peers(
+    8s,
+    [],
+    editors,
+    (event, received) => {
+      while test_peers.read_line(edit received) is some(line) {
+        if event.peer == "bo" { heard.push(line.utf8_lossy()) }
+      }
+
+      []
+    },
+    () => listener.serve(
+      "127.0.0.1",
+      port,
+      options,
+      _ => {},
+      connection => handle_until_stopped(edit connection, is_out_of_memory),
+      send_goodbye,
+    ),
+  )
+  expect heard == ["ok waiting 1", "granted", "ok stopped 00:00:04;03 in-control"]
+}
+
 // The simulated network has no TCP timers. slow/vanish.py watches the real ones fire.
 test "every connection is set to be dropped three minutes after its machine vanishes" {
   _ = run_editors([editor("ann", 1, [send(0, "request\n")])], (_, _) => [])
