@@ -5,7 +5,9 @@
 - **What place is told to a client that never asked for control?** Here it's told `not-in-line`, and the refused command doesn't put it in line.
 - **Does `record` after a cue wait for the cue point?** Here it doesn't: it records at once, from where the deck is parked. To keep the preroll intact, an editor sends `play`, and then `record` at the cue point.
 - **May a silent controller keep the deck forever?** Here it may, since a long recording needs no commands, and the spec passes control on only at a release or a disconnect.
-- **How long should the deck keep rolling for a controller whose machine has vanished?** Here it's three minutes, and the line waits meanwhile. With less, the deck would be free sooner, but a shorter network outage would end a recording.
+- **How long should the deck keep rolling for a controller whose machine has vanished?** Here it's three minutes, and the line waits meanwhile, or up to six if the next in line vanished too. With less, the deck would be free sooner, but a shorter network outage would end a recording.
+- **Should an unfinished or overlong line cost the controller the deck?** Here it does, and that ends a recording. One stray space from a terminal that sends each key gets `bye idle` 60 seconds later, and a pasted line of over 256 bytes gets `bye line too long` at once. The other choice, for a client in line, is to wait for the rest of a line as long as for a silent client, and to answer a long one with `error`.
+- **Should a typo disconnect an editor that hasn't joined the line yet?** Here it does, even a blank line, with the error but no `bye`. That keeps other protocols' traffic from being run as commands. The other choice is to send just the error, at least once the client has sent one valid command.
 
 ## Rules that must always hold
 1. Nothing that I send changes the deck unless I'm in control. I'm refused, and told my place in line.

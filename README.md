@@ -39,8 +39,8 @@ Each command is one line, in lower case, and gets one line in reply.
 - STANDING is `in-control`, `waiting N` or `not-in-line`. The client that is `waiting 1` is next.
 - MODE is `stopped`, `cued`, `playing` or `recording`.
 - Anyone else who sends one of the controller's commands gets `refused STANDING`.
-- A line that isn't a valid command, such as a cue to a skipped label, gets `error` and the reason.
-- The server sends two lines without being asked: `granted`, when control passes to a waiting client, and `bye` with a reason, when it ends a connection.
+- A line that isn't a valid command, such as a cue to a skipped label, gets `error` and the reason. After `error unknown command`, a client that isn't in line is disconnected.
+- The server sends two lines without being asked: `granted`, when control passes to a waiting client, and `bye` with a reason, when it ends a connection because it's full or shutting down, or the client was idle or sent too long a line. A connection can also end with no `bye`.
 
 ## When an editor's machine vanishes
 
@@ -84,7 +84,7 @@ The count of connections is checked for overflow at run time, so after 2^63 of t
 
 - That every valid command is accepted, carried out and answered, and that all connections share one deck.
 - That requests are read in the order that they arrive, apart from near ties. The proved order of the line is the order in which they were read.
-- The wording of replies and errors, apart from a timecode's text.
+- How replies and errors are put into words, including the mode and the place in line that they show. Only a timecode's text is proved.
 - That `granted` is always sent when control passes, just once, and before any reply that depends on it.
 - That a close or a reset is noticed, and that a line which it cuts short isn't run.
 - Timeouts, limits, a full server and shutting down.
