@@ -94,13 +94,47 @@ test "a silent client keeps its control or its place, but an onlooker is dropped
   })
 }
 
-test "a controller that stalls partway through a line loses control" with scenarios {
+test "a stray key doesn't end a recording" with scenarios {
   with_server(() => {
     line_up(["ann", "bo"])
-    expect send("ann", "rel") == ""
-    wait(60s)
-    expect receive("ann") == "bye idle\n"
+    started_ms = checkpoint().at
+    expect send("ann", "record\n") == "ok recording 00:00:00;00\n"
+    expect send("ann", " ") == ""
+    wait(10m)
+    expect receive("ann") == "" and receive("bo") == ""
+    expect send("bo", "status\n").words().list() is ["ok", "recording", _, "waiting", "1"]
+
+    wait(Duration.from_ms(started_ms + 610_020 - checkpoint().at))  // This is in frame 18,282.
+    expect send("ann", "stop\n") == "ok stopped 00:10:10;00\n"
+  })
+}
+
+test "a waiting client may take hours over a line, and is granted control partway" with scenarios {
+  with_server(() => {
+    line_up(["ann"])
+    expect send("bo", "request\nst") == "ok waiting 1\n"
+    wait(2h)
+    expect send("bo", "a") == ""
+    wait(2h)
+    expect send("ann", "release\n") == "ok not-in-line\n"
     expect receive("bo") == "granted\n"
+    wait(2h)
+    expect send("bo", "tus\n") == "ok stopped 00:00:00;00 in-control\n"
+  })
+}
+
+test "a client that isn't in line is dropped if it stalls in a line for a minute" with scenarios {
+  (earlier_lines, replies) = each(
+    ("", ""),
+    ("play\n", "refused not-in-line\n"),
+    ("request\nrelease\n", "ok in-control\nok not-in-line\n"),
+  )
+  with_server(() => {
+    expect send("dee", "{earlier_lines}req") == replies
+    wait(57s)
+    expect receive("dee") == ""
+    wait(3s)
+    expect receive("dee") == "bye idle\n"
   })
 }
 
