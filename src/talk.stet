@@ -60,10 +60,12 @@ pub fn handle_connection(edit connection: listener.Connection) {
     listener.Connection.read_line_or failed _ or listener.Connection.send failed _
   }
 
-  // Nor may the listener drop that client for being silent, or to make room for another.
+  // Nor may the listener drop that client for being silent or slow, or to make room for another.
   claim before listener.Connection.read_line_or(reader, _, _, _) {
     if was_left_in_line() {
-      reader.idle_timeout == forever and reader.evict_when_full is :never
+      reader.idle_timeout == forever
+        and reader.read_timeout == forever
+        and reader.evict_when_full is :never
     }
   }
 
