@@ -70,7 +70,7 @@ These times are Linux's. On a system without TCP's user timeout, a client that w
 
 - No two connections are given the same id. Each acts only under its own, and nothing but a connection can reach the deck or the line.
 - While it lasts, a connection runs only the command that its latest line spells, and at most once. So a bad line changes nothing, whoever sends it.
-- A client that's in line is disconnected only when reading from it or writing to it fails, and not for a typo. (A read fails on a line of over 256 bytes, or one that stalls for 60 seconds.) Its reads are set to have no idle timeout, and not to give way to a newcomer.
+- A client that's in line is disconnected only when reading from it or writing to it fails, and not for a typo. (A read fails on a line of over 256 bytes.) Its reads are set to have no timeout, between lines or partway through one, and not to give way to a newcomer.
 - When a connection ends, its own client is released, and nobody else.
 - The reply to a command is made from what the suite answered, and `granted` is sent only to a client that was found to be in control.
 

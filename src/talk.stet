@@ -18,8 +18,7 @@ pub const options: listener.Options = listener.Options {
   max_connections: 10_000,
   files_per_connection: 0,
   memory_per_connection: 256 << 10,  // A client that never reads holds about 200 KB in buffers.
-  queues_new_callers: false,  // The listener's own queue lets later clients go first.
-  read_timeout: 60s,  // This still limits half a line from a client whose idle timeout is off.
+  queues_new_callers: false,         // The listener's own queue lets later clients go first.
   shutdown_timeout: 4s,
   limits: tasks.Limits { cpu: :per_slice(10s), memory: 1 << 20 },
 }
@@ -82,9 +81,10 @@ pub fn handle_connection(edit connection: listener.Connection) {
       last_told = :in_control
     }
 
-    // A long wait or a long recording needs no commands.
+    // A long wait or a long recording needs no commands, and a stray key mustn't end either.
     is_in_line = last_told is not :not_in_line
     connection.idle_timeout = if is_in_line { forever } else { options.idle_timeout }
+    connection.read_timeout = connection.idle_timeout
 
     // A full listener would otherwise give a slow typist's connection to a newcomer.
     connection.evict_when_full = if is_in_line { :never } else { options.evict_when_full }
