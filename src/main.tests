@@ -187,7 +187,7 @@ test "a web request pasted by the controller doesn't end a recording" with scena
 
 test "a recording goes on when another client is thrown out" with scenarios {
   with_server(() => record_through(() => {
-    expect send("cy", "request\n") == "ok waiting 2\n"
+    expect send("cy", "request\nrelease\n") == "ok waiting 2\nok not-in-line\n"
     expect send("cy", "stop".pad_end(257) + "\n") == "bye line too long\n"
     expect send("di", "request\n") == "ok waiting 2\n"
   }))
@@ -285,6 +285,74 @@ test "a line may have 256 bytes, and no more" with scenarios {
     reply = write_bytes("bo", "request".pad_end(257) + "\n", 1s)
     expect reply.bytes() == "bye line too long\n"
     expect reply.is_closed()
+  })
+}
+
+test "an overlong line gets an error, and the next line is read as usual" with scenarios {
+  with_server(() => {
+    line_up(["ann", "bo"])
+    expect send("ann", "cue 01:01:00;02 5\n") == "ok cued 01:00:59;25\n"
+    expect send("ann", "x".repeat(257) + "\n") == "error line too long\n"
+    expect send("ann", "status".pad_end(256) + "\r\n") == "ok cued 01:00:59;25 in-control\n"
+  })
+}
+
+test "a paste doesn't end a recording, and neither end of it is run" with scenarios {
+  with_server(() => {
+    line_up(["ann", "bo"])
+    expect send("ann", "record\n") == "ok recording 00:00:00;00\n"
+    spaces = " ".repeat(1_000_000)
+    replies = send("ann", "stop{spaces[..300]}\n{spaces}release\nstatus\n")
+    expect replies.starts_with("error line too long\nerror line too long\nok recording ")
+    expect replies.ends_with(" in-control\n") and replies.count("\n") == 3
+    expect receive("bo") == ""
+  })
+}
+
+test "a client is granted control partway through a line, short or overlong" with scenarios {
+  with_server(() => {
+    line_up(["ann", "bo"])
+    expect send("cy", "request\n") == "ok waiting 2\n"
+    expect send("bo", "sta") == ""
+    expect send("cy", "x".repeat(300)) == ""
+    expect send("ann", "release\n") == "ok not-in-line\n"
+    expect receive("bo") == "granted\n"
+    expect send("bo", "tus\n") == "ok stopped 00:00:00;00 in-control\n"
+    expect send("bo", "release\n") == "ok not-in-line\n"
+    expect receive("cy") == "granted\n"
+    expect send("cy", "play\n") == "error line too long\n"
+    expect send("cy", "status\n") == "ok stopped 00:00:00;00 in-control\n"
+  })
+}
+
+test "a close partway through an overlong line is a disconnect" with scenarios {
+  with_server(() => {
+    line_up(["ann", "bo"])
+    expect send("ann", "record\n") == "ok recording 00:00:00;00\n"
+    expect send("ann", "x".repeat(300)) == ""
+    close("ann")
+    expect receive("bo") == "granted\n"
+    expect send("bo", "status\n").words().list() is ["ok", "stopped", _, "in-control"]
+  })
+}
+
+test "a client that has left the line is disconnected for an overlong line" with scenarios {
+  with_server(() => {
+    reply = write_bytes("ann", "request\nrelease\n{"x".repeat(257)}\n", 1s)
+    expect reply.bytes() == "ok in-control\nok not-in-line\nbye line too long\n"
+    expect reply.is_closed()
+  })
+}
+
+test "a shutdown says goodbye to a client that's partway through a line" with scenarios {
+  size = each(1, 300)
+  with_server(() => {
+    line_up(["ann"])
+    expect send("ann", " ".repeat(size)) == ""
+    since = checkpoint()
+    send_sigterm()
+    expect write_bytes("ann", "", 5s).bytes() == "bye shutting down\n"
+    expect since.exit_codes() == [0]
   })
 }
 
