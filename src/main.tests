@@ -501,3 +501,53 @@ test "every line that the server sends agrees with a plain model" (actions: Acti
     }
   })
 }
+
+// With 250 spaces, `status` is the longest line that's read, and with 251 it's too long.
+table Piece   | text: Str | count: Size {
+  status      | "status"  | 1
+  line_feed   | "\n"      | 1
+  crlf        | "\r\n"    | 1
+  lone_return | "\r"      | 1
+  space       | " "       | 1
+  full_pad    | " "       | 250
+  long_pad    | " "       | 251
+  paste       | " "       | 70_000
+}
+
+// What happens after a piece is typed. It may go out with the next, or else be sent at once.
+type Sequel = hold | send | send_and_stall | send_and_pass_control
+
+type Typing = List<(Piece, Sequel)> where it.size <= 30
+
+fn reply_to(line: Str, standing: Str) -> Text {
+  if line.trim_suffix("\r").size > 256 { return "error line too long\n" }
+  if line.trim() != "status" { return "error unknown command\n" }
+  "ok stopped 00:00:00;00 {standing}\n"
+}
+
+test "a client in line gets one reply for each line, however it's cut up" (typing: Typing)
+    with scenarios {
+  with_server(() => {
+    line_up(["ann", "bo"])
+    ending: List<(Piece, Sequel)> = [(:line_feed, :hold), (:status, :hold), (:line_feed, :send)]
+    var line = "", unsent = "", replies = "", standing = "waiting 1"
+    for (piece, sequel) in typing + ending {
+      text = piece.text.repeat(piece.count)
+      unsent.add(text)
+      line.add(text)
+      if line.strip_suffix("\n") is some(whole_line) {
+        replies.add(reply_to(whole_line, standing))
+        line.clear()
+      }
+
+      if sequel is :hold { continue }
+      expect send("bo", replace(edit unsent, "")) == replace(edit replies, "")
+      if sequel is :send_and_stall { wait(10m) }
+      if sequel is :send_and_pass_control and standing != "in-control" {
+        close("ann")
+        expect receive("bo") == "granted\n"
+        standing = "in-control"
+      }
+    }
+  })
+}

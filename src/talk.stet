@@ -53,10 +53,13 @@ pub fn handle_connection(edit connection: listener.Connection) {
       or (bytes == protocol.granted_line.bytes and was_found_in_control())
   }
 
-  // It never hangs up on a client that's in line. Only a failed read or write ends that connection.
+  // It never hangs up on a client that's in line. Only a failed read or write ends that connection,
+  // and a line that's too long doesn't count.
   claim if succeeds { not was_left_in_line() }
   claim if fails {
-    listener.Connection.read_line_or failed _ or listener.Connection.send failed _
+    listener.Connection.send failed _
+      or any listener.Connection.read_line_or failed reason { reason is not :too_long }
+      or (listener.Connection.read_line_or failed :too_long and not was_left_in_line())
   }
 
   // Nor may the listener drop that client for being silent or slow, or to make room for another.
