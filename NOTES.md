@@ -6,7 +6,6 @@
 - **Does `record` after a cue wait for the cue point?** Here it doesn't: it records at once, from where the deck is parked. To keep the preroll intact, an editor sends `play`, and then `record` at the cue point.
 - **May a silent controller keep the deck forever?** Here it may, since a long recording needs no commands, and the spec passes control on only at a release or a disconnect.
 - **How long should the deck keep rolling for a controller whose machine has vanished?** Here it's three minutes, and the line waits meanwhile, or up to six if the next in line vanished too. With less, the deck would be free sooner, but a shorter network outage would end a recording.
-- **Should an overlong line cost the controller the deck?** Here it does, and that ends a recording. A pasted line of over 256 bytes gets `bye line too long` at once. The other choice, for a client in line, is to answer it with `error`.
 - **Should a typo disconnect an editor that hasn't joined the line yet?** Here it does, even a blank line, with the error but no `bye`. That keeps other protocols' traffic from being run as commands. The other choice is to send just the error, at least once the client has sent one valid command.
 
 ## Rules that must always hold
@@ -17,7 +16,9 @@
 5. The deck never parks on a skipped label, or shows one.
 6. The deck parks exactly where stepping back from my cue point, one frame at a time, would take it.
 7. Two connections never count as one client.
-8. A typo never changes the deck, or costs me my control or my place, so long as its line is within the limits below.
+8. While I'm in line, no typo, paste or unfinished line changes the deck, or costs me my control or my place.
+9. No part of an overlong line is ever run as a command.
+10. Nobody's line, even one that never ends, uses up the server's memory or keeps another editor from being answered.
 
 ## Other rules
 - Requests count in the order that the server reads them. Two that arrive within a few milliseconds of each other, or while its machine is stalled, may be read in either order.
@@ -30,6 +31,7 @@
 - A client that moves up the line isn't told so until it asks, or gets control.
 - A line that isn't a command, even a blank one, closes the connection of a client that isn't in line, since it may be speaking another protocol. A client that's in line only gets the error.
 - A client that isn't in line is disconnected after 60 seconds of silence, between lines or partway through one. One that's in line may take as long as it likes over a line, which is read whole when it ends.
-- Any client, even the controller, is disconnected if it sends a line of over 256 bytes, or leaves its replies backed up for 60 seconds.
+- Any client, even the controller, is disconnected if it leaves its replies backed up for 60 seconds.
+- A paste of several lines is read line by line, so one that is a valid command is run.
 - A client that closes only its sending side has disconnected, once the commands that it sent have been answered.
 - At most 10,000 clients are connected at once, or fewer if the process can't open that many files or has less than 512 KB of memory for each. The next is told `bye server full`, unless room can be made by dropping a client that isn't in line, and has either never sent anything or spent over 60 seconds on one line.

@@ -40,7 +40,8 @@ Each command is one line, in lower case, and gets one line in reply.
 - MODE is `stopped`, `cued`, `playing` or `recording`.
 - Anyone else who sends one of the controller's commands gets `refused STANDING`.
 - A line that isn't a valid command, such as a cue to a skipped label, gets `error` and the reason. After `error unknown command`, a client that isn't in line is disconnected.
-- The server sends two lines without being asked: `granted`, when control passes to a waiting client, and `bye` with a reason, when it ends a connection because it's full or shutting down, or the client was idle or sent too long a line. A connection can also end with no `bye`.
+- A line may have 256 bytes, not counting its LF or CR LF. From a client that's in line, a longer one is thrown away whole, and gets `error line too long` when it ends. Any other client is disconnected at once.
+- The server sends two lines without being asked: `granted`, when control passes to a waiting client, even one that's partway through a line, and `bye` with a reason, when it ends a connection because it's full or shutting down, or a client that isn't in line was idle or sent too long a line. A connection can also end with no `bye`.
 
 ## When an editor's machine vanishes
 
@@ -70,7 +71,8 @@ These times are Linux's. On a system without TCP's user timeout, a client that w
 
 - No two connections are given the same id. Each acts only under its own, and nothing but a connection can reach the deck or the line.
 - While it lasts, a connection runs only the command that its latest line spells, and at most once. So a bad line changes nothing, whoever sends it.
-- A client that's in line is disconnected only when reading from it or writing to it fails, and not for a typo. (A read fails on a line of over 256 bytes.) Its reads are set to have no timeout, between lines or partway through one, and not to give way to a newcomer.
+- A client that's in line is disconnected only when reading from it or writing to it fails, and not for a typo or an overlong line. Its reads are set to have no timeout, between lines or partway through one, and not to give way to a newcomer.
+- Once the listener has found a line to be over 256 bytes, nothing is run until that line has ended and had its error, and what's run then is a later line.
 - When a connection ends, its own client is released, and nobody else.
 - The reply to a command is made from what the suite answered, and `granted` is sent only to a client that was found to be in control.
 
@@ -86,6 +88,8 @@ The count of connections is checked for overflow at run time, so after 2^63 of t
 - That requests are read in the order that they arrive, apart from near ties. The proved order of the line is the order in which they were read.
 - How replies and errors are put into words, including the mode and the place in line that they show. Only a timecode's text is proved.
 - That `granted` is always sent when control passes, just once, and before any reply that depends on it.
+- That an overlong line gets just one reply, and that the line after it is read as usual.
+- That a line which goes on and on can't use up the memory, or keep other editors from being answered.
 - That a close or a reset is noticed, and that a line which it cuts short isn't run.
 - Timeouts, limits, a full server and shutting down.
 - That a flood of commands from other clients can't use up the memory and end a recording.

@@ -4,6 +4,7 @@ import ./suite { Command, Reply, Standing }
 import ./timecode { Frames, Timecode, spells }
 
 pub table BadLine       | message: Str {
+  too_long              | "line too long"
   unknown_command       | "unknown command"
   cue_usage             | "usage: cue HH:MM:SS;FF PREROLL"
   malformed_timecode    | "a drop-frame timecode is written HH:MM:SS;FF"

@@ -37,6 +37,33 @@ pub fn handle_connection(edit connection: listener.Connection) {
     after listener.Connection.read_line_or returned some(_) { protocol.parse_command called }
   }
 
+  // No part of an overlong line is run. Nothing runs until that line has had its error, the error
+  // waits for the line's end, and whatever runs after an error is a later line.
+  claim before listener.Connection.read_line_or(_, max_bytes, _, _) { max_bytes == 256 }
+  claim before Session.run(_, _) {
+    after listener.Connection.read_line_or failed _ { protocol.error_line(:too_long) called }
+  }
+
+  claim before protocol.error_line(_) {
+    after listener.Connection.read_line_or failed _ {
+      listener.Connection.read_line_or returned some(_)
+    }
+  }
+
+  claim before Session.run(_, _) {
+    after protocol.error_line returned _ { listener.Connection.read_line_or returned some(_) }
+  }
+
+  // Dropping an overlong line never drops the next one with it.
+  claim before listener.Connection.skip(reader, size) {
+    not reader.buffered().first_items(size).has('\n')
+  }
+
+  // However fast that line pours in, no reply or notice has to wait for its end.
+  claim before listener.Connection.read_line_or(_, _, _, _) {
+    after listener.Connection.read_line_or failed _ { listener.Connection.flush returned _ }
+  }
+
   // No line is run twice.
   claim before Session.run(_, _) {
     after Session.run returned _ { listener.Connection.read_line_or returned some(_) }
@@ -58,6 +85,7 @@ pub fn handle_connection(edit connection: listener.Connection) {
   claim if succeeds { not was_left_in_line() }
   claim if fails {
     listener.Connection.send failed _
+      or listener.Connection.flush failed _
       or any listener.Connection.read_line_or failed reason { reason is not :too_long }
       or (listener.Connection.read_line_or failed :too_long and not was_left_in_line())
   }
@@ -78,7 +106,10 @@ pub fn handle_connection(edit connection: listener.Connection) {
   drop_if_peer_vanishes(connection.socket)
   client = session.open()
   var last_told: Standing = :not_in_line
+  var is_in_overlong_line = false
   loop {
+    invariant was_left_in_line() == (last_told is not :not_in_line)
+
     if is_owed_notice(last_told, client.standing()) {
       connection.send(protocol.granted_line)
       last_told = :in_control
@@ -92,11 +123,26 @@ pub fn handle_connection(edit connection: listener.Connection) {
     // A full listener would otherwise give a slow typist's connection to a newcomer.
     connection.evict_when_full = if is_in_line { :never } else { options.evict_when_full }
     connection.mark_idle()  // A shutdown doesn't wait for a connection that is between requests.
-    line = connection.read_line_or(
+    received = connection.read_line_or(
       max_line_size,
       client.control_passed(),
       () => is_owed_notice(last_told, client.standing()),
-    ) else continue
+    ) catch :too_long {
+      if not is_in_line { fail listener.EndReason.too_long }
+
+      // This drops only what has arrived. `skip_line` would wait for the rest, and delay `granted`.
+      connection.skip(connection.buffered().find_or_end('\n'))
+      connection.flush()  // A read sends what's held back only if it has to wait, and it may never.
+      is_in_overlong_line = true
+      continue
+    }
+
+    line = received else continue
+    if is_in_overlong_line {
+      connection.send(protocol.error_line(:too_long))
+      is_in_overlong_line = false
+      continue
+    }
 
     command = protocol.parse_command(line) catch problem {
       connection.send(protocol.error_line(problem))

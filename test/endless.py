@@ -1,0 +1,88 @@
+#!/usr/bin/env python3
+"""Has clients in line send lines that go on and on, to the built server with little memory."""
+import contextlib
+import os
+import threading
+import time
+
+from editors import Editor, running_server
+
+MEGABYTE = b"x" * (1 << 20)
+PASTERS = 20
+
+os.environ["STET_MEMORY"] = "32M"
+
+
+def line_up(count):
+    editors = [Editor() for _ in range(count)]
+    for place, editor in enumerate(editors):
+        editor.send("request")
+        editor.expect(f"ok waiting {place}" if place else "ok in-control")
+    return editors
+
+
+@contextlib.contextmanager
+def pasting(editors, start):
+    """Has each editor send `start`, and then one line as fast as it can, until the block ends."""
+    is_over = threading.Event()
+
+    def paste(editor):
+        editor.socket.sendall(start + MEGABYTE)
+        while not is_over.is_set():
+            editor.socket.sendall(MEGABYTE)
+
+    threads = [threading.Thread(target=paste, args=(editor,)) for editor in editors]
+    for thread in threads:
+        thread.start()
+    try:
+        yield
+    finally:
+        is_over.set()
+        for thread in threads:
+            thread.join()
+
+
+def expect_recording(editor, standing):
+    editor.send("status")
+    status = editor.receive()
+    assert status.startswith("ok recording ") and status.endswith(f" {standing}\n"), status
+
+
+def recording_outlasts_a_line_far_larger_than_memory():
+    ann, bo = line_up(2)
+    ann.send("record")
+    ann.expect("ok recording 00:00:00;00")
+    for _ in range(1024):
+        ann.socket.sendall(MEGABYTE)
+    expect_recording(bo, "waiting 1")
+    ann.send("release")
+    ann.expect("error line too long")
+    expect_recording(ann, "in-control")
+
+
+def everyone_is_answered_while_lines_pour_in():
+    ann, *pasters = line_up(1 + PASTERS)
+    ann.send("record")
+    ann.expect("ok recording 00:00:00;00")
+    with pasting(pasters, start=b"request\n"):
+        # A reply isn't held back for the line that follows its command.
+        for place, paster in enumerate(pasters, 1):
+            paster.expect(f"ok waiting {place}")
+
+        for _ in range(20):
+            expect_recording(ann, "in-control")
+            expect_recording(Editor(), "not-in-line")
+            time.sleep(0.05)
+
+        ann.close()
+        pasters[0].expect("granted")
+
+    for paster in pasters:
+        paster.send("")
+        paster.expect("error line too long")
+
+
+with running_server():
+    recording_outlasts_a_line_far_larger_than_memory()
+with running_server():
+    everyone_is_answered_while_lines_pour_in()
