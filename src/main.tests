@@ -271,11 +271,33 @@ test "a bad cue says what's wrong, and leaves the deck and the connection alone"
 }
 
 test "a stranger that sends something other than a command is disconnected" with scenarios {
+  greeting = each("EHLO example", "HELO mail", "")
   with_server(() => {
-    reply = write_bytes("stranger", "EHLO example\nrequest\n", 1s)
+    reply = write_bytes("stranger", "{greeting}\nrequest\n", 1s)
     expect reply.bytes() == "error unknown command\n"
     expect reply.is_closed()
     expect send("ann", "request\n") == "ok in-control\n"
+  })
+}
+
+test "a malformed cue doesn't make a stranger an editor" with scenarios {
+  with_server(() => {
+    expect send("stranger", "cue\n") == "error usage: cue HH:MM:SS;FF PREROLL\n"
+    reply = write_bytes("stranger", "help\n", 1s)
+    expect reply.bytes() == "error unknown command\n"
+    expect reply.is_closed()
+  })
+}
+
+test "a typo between turns doesn't disconnect an editor" with scenarios {
+  with_server(() => {
+    expect send("dee", "play\n") == "refused not-in-line\n"
+    expect send("dee", "\nreqest\n") == "error unknown command\n".repeat(2)
+    expect send("dee", "request\n") == "ok in-control\n"
+    expect send("dee", "release\n") == "ok not-in-line\n"
+    reply = write_bytes("dee", "\n", 1s)
+    expect reply.bytes() == "error unknown command\n"
+    expect not reply.is_closed()
   })
 }
 
