@@ -505,14 +505,12 @@ test "every line that the server sends agrees with a plain model" (actions: Acti
     var model = Model {}
     for (editor, action) in opening + actions {
       expected = model.act(editor, action, wait_for_mid_frame(model))
-      if action is not :hang_up {
+      if action is :hang_up {
+        close(editor.name)
+      } else {
         reply = write_bytes(editor.name, "{action.line}\n", 1s)
         expect reply.bytes().utf8_lossy() == expected
-        expect reply.is_closed() == (action is :typo and not model.line.has(editor))
-      }
-
-      if action is :hang_up or (action is :typo and not model.line.has(editor)) {
-        close(editor.name)
+        expect not reply.is_closed()  // Each connection has begun with `request` or `status`.
       }
 
       if model.owed_notice.take() is some(next) { expect receive(next.name) == "granted\n" }

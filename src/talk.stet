@@ -80,6 +80,14 @@ pub fn handle_connection(edit connection: listener.Connection) {
       or (bytes == protocol.granted_line.bytes and was_found_in_control())
   }
 
+  // It hangs up over a typo only on a client that has never sent a valid command.
+  claim if succeeds { protocol.parse_command never returned _ }
+
+  // Nothing is run for a client whose unknown command came first, as in another protocol's traffic.
+  claim before Session.run(_, _) {
+    Session.run called or protocol.parse_command never failed :unknown_command
+  }
+
   // It never hangs up on a client that's in line. Only a failed read or write ends that connection,
   // and a line that's too long doesn't count.
   claim if succeeds { not was_left_in_line() }
