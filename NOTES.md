@@ -6,7 +6,6 @@
 - **Does `record` after a cue wait for the cue point?** Here it doesn't: it records at once, from where the deck is parked. To keep the preroll intact, an editor sends `play`, and then `record` at the cue point.
 - **May a silent controller keep the deck forever?** Here it may, since a long recording needs no commands, and the spec passes control on only at a release or a disconnect.
 - **How long should the deck keep rolling for a controller whose machine has vanished?** Here it's three minutes, and the line waits meanwhile, or up to six if the next in line vanished too. With less, the deck would be free sooner, but a shorter network outage would end a recording.
-- **Should a typo disconnect an editor that hasn't joined the line yet?** Here it does, even a blank line, with the error but no `bye`. That keeps other protocols' traffic from being run as commands. The other choice is to send just the error, at least once the client has sent one valid command.
 
 ## Rules that must always hold
 1. Nothing that I send changes the deck unless I'm in control. I'm refused, and told my place in line.
@@ -29,7 +28,7 @@
 - `HH:MM:SS:FF`, with a colon before the frames, is refused, since that's how non-drop timecode is written.
 - A malformed cue gets its `error` whoever sends it, and not `refused`.
 - A client that moves up the line isn't told so until it asks, or gets control.
-- A line that isn't a command, even a blank one, closes the connection of a client that isn't in line, since it may be speaking another protocol. A client that's in line only gets the error.
+- An unknown command or a blank line closes a connection that hasn't sent a valid command yet, since it may be speaking another protocol. After one, it only gets the error. A refused command counts as valid, and a malformed cue doesn't.
 - A client that isn't in line is disconnected after 60 seconds of silence, between lines or partway through one. One that's in line may take as long as it likes over a line, which is read whole when it ends.
 - Any client, even the controller, is disconnected if it leaves its replies backed up for 60 seconds.
 - A paste of several lines is read line by line, so one that is a valid command is run.

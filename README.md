@@ -39,7 +39,7 @@ Each command is one line, in lower case, and gets one line in reply.
 - STANDING is `in-control`, `waiting N` or `not-in-line`. The client that is `waiting 1` is next.
 - MODE is `stopped`, `cued`, `playing` or `recording`.
 - Anyone else who sends one of the controller's commands gets `refused STANDING`.
-- A line that isn't a valid command, such as a cue to a skipped label, gets `error` and the reason. After `error unknown command`, a client that isn't in line is disconnected.
+- A line that isn't a valid command, such as a cue to a skipped label, gets `error` and the reason. After `error unknown command`, a client that has yet to send a valid command is disconnected.
 - A line may have 256 bytes, not counting its LF or CR LF. From a client that's in line, a longer one is thrown away whole, and gets `error line too long` when it ends. Any other client is disconnected at once.
 - The server sends two lines without being asked: `granted`, when control passes to a waiting client, even one that's partway through a line, and `bye` with a reason, when it ends a connection because it's full or shutting down, or a client that isn't in line was idle or sent too long a line. A connection can also end with no `bye`.
 
@@ -72,6 +72,7 @@ These times are Linux's. On a system without TCP's user timeout, a client that w
 - No two connections are given the same id. Each acts only under its own, and nothing but a connection can reach the deck or the line.
 - While it lasts, a connection runs only the command that its latest line spells, and at most once. So a bad line changes nothing, whoever sends it.
 - A client that's in line is disconnected only when reading from it or writing to it fails, and not for a typo or an overlong line. Its reads are set to have no timeout, between lines or partway through one, and not to give way to a newcomer.
+- A client that has sent a valid command is never disconnected for an unknown one. If an unknown command comes first, nothing that the client sends is run.
 - Once the listener has found a line to be over 256 bytes, nothing is run until that line has ended and had its error, and what's run then is a later line.
 - When a connection ends, its own client is released, and nobody else.
 - The reply to a command is made from what the suite answered, and `granted` is sent only to a client that was found to be in control.

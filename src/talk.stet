@@ -114,9 +114,15 @@ pub fn handle_connection(edit connection: listener.Connection) {
   drop_if_peer_vanishes(connection.socket)
   client = session.open()
   var last_told: Standing = :not_in_line
+  var has_sent_command = false
   var is_in_overlong_line = false
   loop {
     invariant was_left_in_line() == (last_told is not :not_in_line)
+    invariant has_sent_command == (Session.run called)
+    invariant has_sent_command == (protocol.parse_command returned _)
+    invariant has_sent_command or protocol.parse_command never failed :unknown_command
+    invariant is_in_overlong_line
+      or after listener.Connection.read_line_or failed _ { protocol.error_line(:too_long) called }
 
     if is_owed_notice(last_told, client.standing()) {
       connection.send(protocol.granted_line)
@@ -155,10 +161,12 @@ pub fn handle_connection(edit connection: listener.Connection) {
     command = protocol.parse_command(line) catch problem {
       connection.send(protocol.error_line(problem))
 
-      // A stranger may be speaking some other protocol, but a typo mustn't cost an editor the deck.
-      if problem is :unknown_command and not is_in_line { return }
+      // A stranger may be speaking some other protocol, but a typo mustn't disconnect an editor.
+      if problem is :unknown_command and not has_sent_command { return }
       continue
     }
+
+    has_sent_command = true
 
     // Control may have passed while the line was on its way, and then the notice goes first.
     outcome = client.run(command)
