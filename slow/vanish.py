@@ -1,7 +1,7 @@
 #!/usr/bin/env python3
 """Checks, on Linux's real TCP timers, how long a client whose machine vanishes keeps the deck.
 
-It takes a little over three minutes, and uses PORT and the three ports after it:
+It takes a little over three minutes, and uses PORT and the five ports after it:
 
     stet build && PROGRAM=tmp/main PORT=9000 slow/vanish.py
 """
@@ -87,6 +87,24 @@ def controller_outlasts_a_short_outage(ann, bo, _cy):
     ann.ask("status", "ok recording 00:03:")
 
 
+def controller_vanishes_in_an_overlong_line(ann, bo, _cy):
+    ann.ask("record", "ok recording")
+    ann.socket.sendall(b"x" * 300)
+    ann.vanish()
+    expect_granted_after_timeout(bo)
+    bo.ask("status", "ok stopped 00:03:")
+
+
+def waiting_client_vanishes_in_a_line_behind_a_stray_key(ann, bo, cy):
+    ann.ask("record", "ok recording")
+    ann.socket.sendall(b" ")
+    bo.socket.sendall(b"sta")
+    bo.vanish()
+    time.sleep(TIMEOUT + SLACK)
+    cy.ask("request", "ok waiting 1")
+    ann.ask("status", "ok recording 00:03:")
+
+
 def run(case, port):
     server = subprocess.Popen(
         [os.environ["PROGRAM"], "--listen", f"127.0.0.1:{port}"], stdout=subprocess.PIPE
@@ -108,6 +126,8 @@ cases = [
     control_passes_to_a_client_that_has_vanished,
     waiting_client_vanishes_behind_a_silent_controller,
     controller_outlasts_a_short_outage,
+    controller_vanishes_in_an_overlong_line,
+    waiting_client_vanishes_in_a_line_behind_a_stray_key,
 ]
 first_port = int(os.environ["PORT"])
 with ThreadPoolExecutor(len(cases)) as pool:

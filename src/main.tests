@@ -391,9 +391,10 @@ test "a shutdown doesn't wait for an idle client" with scenarios {
 }
 
 test "a controller that stops reading its replies loses control" with scenarios {
+  size = each(6, 257)
   with_server(() => {
     line_up(["ann", "bo"])
-    _ = write_bytes("ann", "status\n".repeat(8000), 0s)
+    _ = write_bytes("ann", "{"status".pad_end(size)}\n".repeat(8000), 0s)
     expect send("bo", "request\n") == "ok waiting 1\n"
     wait(5m)
     expect receive("bo") == "granted\n"

@@ -199,6 +199,31 @@ fn without_place(reply: Text) -> Text {
   reply.replace("waiting 1", "waiting N").replace("waiting 2", "waiting N")
 }
 
+// All three paste at the same instant, and Bo and Cy are partway through lines when control passes.
+test "editors that slip at once keep their control and their places" {
+  paste = "release".pad_end(300)
+  editors = [
+    editor("ann", 1, [
+      send(0, "request\ncue 01:00:00;00 0\n"),
+      send(3000, paste),
+      send(70_000, "\n "),
+      send(5000, "release\n\n"),
+    ]),
+    editor("bo", 2, [send(1000, "request\n"), send(2000, "{paste}\npl"), send(80_000, "ay\n")]),
+    editor("cy", 3, [send(2000, "request\n"), send(1000, paste), send(80_000, "stop\nrequest\n")]),
+  ]
+  heard = simulate(only: [], () => run_editors(editors, (_, _) => [], duration: 90s))
+  expect heard["ann"] == [
+    "ok in-control",
+    "ok cued 01:00:00;00",
+    "error line too long",
+    "ok not-in-line",
+    "error unknown command",
+  ]
+  expect heard["bo"] == ["ok waiting 1", "error line too long", "granted", "ok playing 01:00:00;00"]
+  expect heard["cy"] == ["ok waiting 2", "error line too long", "ok waiting 1"]
+}
+
 // A terminal may send each key as it's pressed.
 test "a newcomer to a full server can't push out an editor that is silent or types slowly" {
   typing = ["r", "e", "q", "u", "e", "s", "t", "\n"].map(key => send(11_000, key))

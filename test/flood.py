@@ -17,6 +17,7 @@ LINES = [
     b"release\nrequest",
     b"status",
     b"status".ljust(256),
+    b"status".ljust(257),
 ]
 
 os.environ["STET_MEMORY"] = "32M"
@@ -36,12 +37,16 @@ def flood(commands):
 
 
 def record_through(commands):
-    ann, bo = Editor(), Editor()
+    ann, bo, cy = Editor(), Editor(), Editor()
     ann.send("request\nrecord")
     ann.expect("ok in-control")
     ann.expect("ok recording 00:00:00;00")
     bo.send("request")
     bo.expect("ok waiting 1")
+
+    # A listener that's short of memory drops clients that are partway through a line.
+    cy.socket.sendall(b"request\nreq")
+    cy.expect("ok waiting 2")
 
     strangers = [flood(commands) for _ in range(STRANGERS)]
     for _ in range(500):
@@ -52,6 +57,8 @@ def record_through(commands):
         bo.expect("ok waiting 1")
         time.sleep(0.005)
 
+    cy.send("uest")
+    cy.expect("ok waiting 2")
     for stranger in strangers:
         stranger.close()
 
