@@ -1,11 +1,7 @@
 # Notes
 
 ## Open questions
-- **What does a preroll do that reaches back past 00:00:00;00?** Here it wraps to the end of the day, as timecode does, so one frame before 00:00:00;00 is 23:59:59;29. The other choice is to refuse the cue.
-- **What place is told to a client that never asked for control?** Here it's told `not-in-line`, and the refused command doesn't put it in line.
-- **Does `record` after a cue wait for the cue point?** Here it doesn't: it records at once, from where the deck is parked. To keep the preroll intact, an editor sends `play`, and then `record` at the cue point.
-- **May a silent controller keep the deck forever?** Here it may, since a long recording needs no commands, and the spec passes control on only at a release or a disconnect.
-- **How long should the deck keep rolling for a controller whose machine has vanished?** Here it's three minutes, and the line waits meanwhile, or up to six if the next in line vanished too. With less, the deck would be free sooner, but a shorter network outage would end a recording.
+None.
 
 ## Rules that must always hold
 1. Nothing that I send changes the deck unless I'm in control. I'm refused, and told my place in line.
@@ -22,9 +18,13 @@
 ## Other rules
 - Requests count in the order that the server reads them. Two that arrive within a few milliseconds of each other, or while its machine is stalled, may be read in either order.
 - A free deck still has to be asked for with `request`.
+- A client that never asked for control is told `not-in-line`, and a refused command doesn't put it in line.
+- A silent controller keeps the deck, for as long as it stays connected.
+- A client whose machine has vanished is dropped after three minutes. The line waits meanwhile, or up to six if the next in line vanished too.
+- `record` starts at once, from where the deck is, and doesn't wait for the cue point. To keep the preroll intact, an editor sends `play`, and then `record` at the cue point.
 - A cue takes no time, and ends any play or recording. Any operation is allowed in any mode.
 - The tape is a 24-hour loop, so playing past 23:59:59;29 comes to 00:00:00;00. A recording stores nothing.
-- A preroll can be from 0 to 2^63 - 1 frames.
+- A preroll can be from 0 to 2^63 - 1 frames. One that reaches back past 00:00:00;00 wraps to the end of the day, so one frame before that is 23:59:59;29.
 - `HH:MM:SS:FF`, with a colon before the frames, is refused, since that's how non-drop timecode is written.
 - A malformed cue gets its `error` whoever sends it, and not `refused`.
 - A client that moves up the line isn't told so until it asks, or gets control.

@@ -71,9 +71,9 @@ These times are Linux's. On a system without TCP's user timeout, a client that w
 
 - No two connections are given the same id. Each acts only under its own, and nothing but a connection can reach the deck or the line.
 - While it lasts, a connection runs only the command that its latest line spells, and at most once. So a bad line changes nothing, whoever sends it.
-- A client that's in line is disconnected only when reading from it or writing to it fails, and not for a typo or an overlong line. Its reads are set to have no timeout, between lines or partway through one, and not to give way to a newcomer.
+- A client that's in line is disconnected only when reading from it or writing to it fails, and not for a typo or an overlong line. Its timeouts for silence, between lines and partway through one, are turned off, and it's set not to give way to a newcomer.
 - A client that has sent a valid command is never disconnected for an unknown one. If an unknown command comes first, nothing that the client sends is run.
-- Once the listener has found a line to be over 256 bytes, nothing is run until that line has ended and had its error, and what's run then is a later line.
+- Once the listener has found a line to be over 256 bytes, none of that line is run. The next command to run comes from a later line.
 - When a connection ends, its own client is released, and nobody else.
 - The reply to a command is made from what the suite answered, and `granted` is sent only to a client that was found to be in control.
 
@@ -88,7 +88,7 @@ The count of connections is checked for overflow at run time, so after 2^63 of t
 - That every valid command is accepted, carried out and answered, and that all connections share one deck.
 - That requests are read in the order that they arrive, apart from near ties. The proved order of the line is the order in which they were read.
 - How replies and errors are put into words, including the mode and the place in line that they show. Only a timecode's text is proved.
-- That `granted` is always sent when control passes, just once, and before any reply that depends on it.
+- That `granted` is always sent when control passes, just once, even partway through a line, and before any reply that depends on it.
 - That an overlong line gets just one reply, and that the line after it is read as usual.
 - That a line which goes on and on can't use up the memory, or keep other editors from being answered.
 - That a close or a reset is noticed, and that a line which it cuts short isn't run.
@@ -96,4 +96,4 @@ The count of connections is checked for overflow at run time, so after 2^63 of t
 - That a flood of commands from other clients can't use up the memory and end a recording.
 - That a vanished machine is dropped in time. `stet test` checks the socket's settings. slow/vanish.py waits three minutes for the real timers, so it's run by hand.
 
-The tests include every label of the day, models of the line and of the whole server, bad lines in the middle of a recording, scripted editors that race while the deck is watched at every step, and, on the built server, crowds that ask all at once and a full house of 10,000 editors.
+The tests include every label of the day, models of the line and of the whole server, bad lines in the middle of a recording, lines that are cut up and stalled at random, scripted editors that race while the deck is watched at every step, and, on the built server, crowds that ask all at once, a line of 1 GB and a full house of 10,000 editors.
