@@ -1,7 +1,7 @@
 # Notes
 
 ## Open questions
-None.
+- When `record` is sent to a deck that's already playing, it lands partway through a frame. Does that frame count as recorded? For now it does, so a take runs from the timecode in the reply to `record` up to the one that the deck shows when it ends. A punch in and out that are under 33 ms apart, but on two frames, then log a take of one frame.
 
 ## Rules that must always hold
 1. Nothing that I send changes the deck unless I'm in control. I'm refused, and told my place in line.
@@ -14,6 +14,8 @@ None.
 8. While I'm in line, no typo, paste or unfinished line changes the deck, or costs me my control or my place.
 9. No part of an overlong line is ever run as a command.
 10. Nobody's line, even one that never ends, uses up the server's memory or keeps another editor from being answered.
+11. My edit records exactly the frames from IN up to OUT, or the first of them if it's cut short, and never a frame outside them, however busy or late the server is.
+12. Every recording of a frame or more is logged once, with just the frames that it recorded, and a logged take never changes.
 
 ## Other rules
 - Requests count in the order that the server reads them. Two that arrive within a few milliseconds of each other, or while its machine is stalled, may be read in either order.
@@ -21,14 +23,19 @@ None.
 - A client that never asked for control is told `not-in-line`, and a refused command doesn't put it in line.
 - A silent controller keeps the deck, for as long as it stays connected.
 - A client whose machine has vanished is dropped after three minutes. The line waits meanwhile, or up to six if the next in line vanished too.
-- `record` starts at once, from where the deck is, and doesn't wait for the cue point. To keep the preroll intact, an editor sends `play`, and then `record` at the cue point.
-- A cue takes no time, and ends any play or recording. Any operation is allowed in any mode.
+- `record` starts at once, from where the deck is, and doesn't wait for the cue point. To keep the preroll intact, an editor sends `edit`.
+- A cue takes no time, and ends any play, recording or edit. Any operation is allowed in any mode, except `record` during an edit.
+- An edit's preroll is counted in frames gone by, so one of a day or more passes IN without recording.
+- An edit that has reached OUT is finished, even if the server is late to notice. A command that it reads after that can't cut the edit short, and `finished` comes before the reply, even to `release`.
+- Nothing of an edit that was cut short happens later, whoever has the deck.
+- A take isn't in the log, or counted by `takes`, until it ends.
 - The tape is a 24-hour loop, so playing past 23:59:59;29 comes to 00:00:00;00. A recording stores nothing.
 - A preroll can be from 0 to 2^63 - 1 frames. One that reaches back past 00:00:00;00 wraps to the end of the day, so one frame before that is 23:59:59;29.
 - `HH:MM:SS:FF`, with a colon before the frames, is refused, since that's how non-drop timecode is written.
-- A malformed cue gets its `error` whoever sends it, and not `refused`.
+- A malformed cue or edit gets its `error` whoever sends it, and not `refused`. Of an edit's faults, the wrong number of words is reported first, then the leftmost bad word, and then the length.
+- A take's number may have leading zeros. `takes` with words after it is an unknown command, as `stop now` is, and so is any line that isn't UTF-8.
 - A client that moves up the line isn't told so until it asks, or gets control.
-- An unknown command or a blank line closes a connection that hasn't sent a valid command yet, since it may be speaking another protocol. After one, it only gets the error. A refused command counts as valid, and a malformed cue doesn't.
+- An unknown command or a blank line closes a connection that hasn't sent a valid command yet, since it may be speaking another protocol. After one, it only gets the error. A refused command counts as valid, and so does one that gets `error no such take`. A malformed `cue`, `edit` or `take` doesn't.
 - A client that isn't in line is disconnected after 60 seconds of silence, between lines or partway through one. One that's in line may take as long as it likes over a line, which is read whole when it ends.
 - Any client, even the controller, is disconnected if it leaves its replies backed up for 60 seconds.
 - A paste of several lines is read line by line, so one that is a valid command is run.
