@@ -9,7 +9,12 @@ const micros_per_cycle = 100_100
 // Where and when the tape started to move.
 pub data Roll { start: Timecode, since: MonotonicTime }
 
-pub type Deck = stopped(Timecode) | cued(Timecode) | playing(Roll) | recording(Roll)
+// A deck that's recording had played `lead_in` frames of its roll when it started to record.
+pub type Deck =
+  | stopped(Timecode)
+  | cued(Timecode)
+  | playing(Roll)
+  | recording(roll: Roll, lead_in: Frames)
 
 pub type Operation = cue(point: Timecode, preroll: Frames) | play | stop | record
 
@@ -17,6 +22,12 @@ pub type Mode = stopped | cued | playing | recording
 
 // What the deck's front panel shows.
 pub data Display { mode: Mode, position: Timecode }
+
+// An unbroken stretch of tape that has been recorded. It may go round the day more than once.
+pub data Recording { start: Timecode, frames: Frames } where frames >= 1
+
+// The frame after the last one.
+pub fn Recording.end(self) -> Timecode { @start.plus(@frames) }
 
 pub fn new() -> Deck { :stopped(timecode.midnight) }
 
@@ -27,14 +38,14 @@ pub fn Deck.display(self, now: MonotonicTime) -> Display {
     :stopped(position) => result.mode is :stopped and result.position == position
     :cued(position) => result.mode is :cued and result.position == position
     :playing(roll) => result.mode is :playing and has_rolled_to(roll, result.position, now)
-    :recording(roll) => result.mode is :recording and has_rolled_to(roll, result.position, now)
+    :recording(roll, _) => result.mode is :recording and has_rolled_to(roll, result.position, now)
   }
 
   match self {
     :stopped(position) => Display { mode: :stopped, position }
     :cued(position) => Display { mode: :cued, position }
     :playing(roll) => Display { mode: :playing, position: roll.position(now) }
-    :recording(roll) => Display { mode: :recording, position: roll.position(now) }
+    :recording(roll, _) => Display { mode: :recording, position: roll.position(now) }
   }
 }
 
@@ -47,7 +58,7 @@ pub fn Deck.after(self, operation: Operation, now: MonotonicTime) -> Deck {
       result is :cued(parked) and label_of(parked) == stepped_back(label_of(point), preroll)
     :play => result is :playing(roll) and carries_on(self, roll, now)
     :stop => result == :stopped(@display(now).position)
-    :record => result is :recording(roll) and carries_on(self, roll, now)
+    :record => result is :recording(roll, _) and carries_on(self, roll, now)
   }
 
   // Only a cue makes the tape jump.
@@ -57,8 +68,22 @@ pub fn Deck.after(self, operation: Operation, now: MonotonicTime) -> Deck {
     :cue(point, preroll) => :cued(point.minus(preroll))
     :play => :playing(@roll(now))
     :stop => :stopped(@display(now).position)
-    :record => :recording(@roll(now))
+    :record if self is :recording(_, _) => self
+    :record => :recording(@roll(now), @roll(now).frames(now))
   }
+}
+
+// Returns what the deck has recorded since its last break, if that's a frame or more.
+pub fn Deck.recorded(self, now: MonotonicTime) -> Recording? {
+  :recording(roll, lead_in) = self else return none
+  frames = roll.frames(now) - lead_in
+  if frames < 1 { return none }
+  Recording { start: roll.start.plus(lead_in), frames }
+}
+
+// Returns the recording that an operation would leave behind. Only `record` can carry one on.
+pub fn Deck.recording_ended_by(self, operation: Operation, now: MonotonicTime) -> Recording? {
+  if operation is :record and @display(now).mode is :recording { none } else { @recorded(now) }
 }
 
 // A tape that is already moving keeps its roll. A new one would lose the part of a frame that has
@@ -66,15 +91,17 @@ pub fn Deck.after(self, operation: Operation, now: MonotonicTime) -> Deck {
 fn Deck.roll(self, now: MonotonicTime) -> Roll {
   match self {
     :stopped(start) | :cued(start) => Roll { start, since: now }
-    :playing(roll) | :recording(roll) => roll
+    :playing(roll) | :recording(roll, _) => roll
   }
 }
 
+fn Roll.position(self, now: MonotonicTime) -> Timecode { @start.plus(@frames(now)) }
+
 // The clock never goes back, but this has an answer for any time. Every release comes through here,
 // and one that panicked would leave the deck with a client that has gone.
-fn Roll.position(self, now: MonotonicTime) -> Timecode {
-  if now < @since { return @start }
-  @start.plus((now - @since).micros() * frames_per_cycle / micros_per_cycle)
+fn Roll.frames(self, now: MonotonicTime) -> Frames {
+  if now < @since { return 0 }
+  (now - @since).micros() * frames_per_cycle / micros_per_cycle
 }
 
 // The rest is the specification that the claims use. It shares nothing with the code above.
@@ -89,6 +116,6 @@ spec fn has_rolled_to(roll: Roll, position: Timecode, now: MonotonicTime) -> Boo
 spec fn carries_on(deck: Deck, roll: Roll, now: MonotonicTime) -> Bool {
   match deck {
     :stopped(position) | :cued(position) => roll.start == position and roll.since == now
-    :playing(earlier) | :recording(earlier) => roll == earlier
+    :playing(earlier) | :recording(earlier, _) => roll == earlier
   }
 }

@@ -56,3 +56,39 @@ test "before a tape started to move, it's where it started" {
   expect shown(deck, 0s) == "recording 10:00:00;00"
   expect shown(deck.after(:stop, start), 2h) == "stopped 10:00:00;00"
 }
+
+fn recorded_text(deck: Deck, elapsed: Duration) -> Text {
+  recording = deck.recorded(start + elapsed) else return "nothing"
+  "{recording.start} {recording.end()} {recording.frames}"
+}
+
+test "a recording counts its whole frames, even for over a day" {
+  (elapsed, recorded) = each(
+    (0s, "nothing"),
+    (33_366us, "nothing"),
+    (33_367us, "00:00:59;00 00:00:59;01 1"),
+    (2002ms, "00:00:59;00 00:01:01;02 60"),
+    (86_399_914ms, "00:00:59;00 00:00:59;00 2589408"),
+    (25h, "00:00:59;00 01:00:59;02 2697302"),
+  )
+  expect recorded_text(cued_at("00:00:59;00", 0).after(:record, start), elapsed) == recorded
+}
+
+test "a recording leaves out what was played before it" {
+  playing = new().after(:play, start)
+  expect recorded_text(playing, 1020ms) == "nothing"
+  recording = playing.after(:record, start + 1020ms)
+  expect recorded_text(recording, 1030ms) == "nothing"
+  expect recorded_text(recording, 3020ms) == "00:00:01;00 00:00:03;00 60"
+}
+
+test "a second record carries a recording on, and anything else ends it" {
+  deck = new().after(:record, start)
+  expect deck.recording_ended_by(:record, start + 1020ms) is none
+  expect recorded_text(deck.after(:record, start + 1020ms), 2020ms) == "00:00:00;00 00:00:02;00 60"
+
+  operation = each(Operation.play, :stop, :cue(timecode.midnight, 0))
+  expect deck.recording_ended_by(operation, start + 1020ms)
+    == Recording { start: timecode.midnight, frames: 30 }
+  expect recorded_text(deck.after(operation, start + 1020ms), 1h) == "nothing"
+}

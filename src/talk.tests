@@ -56,7 +56,7 @@ fn is_deck_as_its_controller_left_it() -> Bool {
     :stopped(_) => not (controller is some(client) and Obeyed.has(client))
     :cued(_) => controller == ann
     :playing(_) => controller == bo
-    :recording(_) => controller == cy
+    :recording(_, _) => controller == cy
   }
 }
 
