@@ -172,6 +172,8 @@ test "a bad line doesn't disturb a recording, whoever sends it" with scenarios {
     (copy "cue 01:01:00;00 5".bytes, "drop-frame timecode skips that label"),
     (copy "cue 01:00:00;00 x".bytes, "a preroll is a whole number of frames"),
     (copy "cue 01:00:00;00 9223372036854775808".bytes, "the preroll is too large"),
+    (copy "takes 1".bytes, "unknown command"),
+    (copy "take +1".bytes, "usage: take NUMBER"),
   )
   with_server(() => record_through(() => {
     expect write_bytes(sender, concat([line, "\n"]), 1s).bytes() == "error {message}\n"
@@ -280,9 +282,10 @@ test "a stranger that sends something other than a command is disconnected" with
   })
 }
 
-test "a malformed cue doesn't make a stranger an editor" with scenarios {
+test "a malformed command doesn't make a stranger an editor" with scenarios {
+  (command, arguments) = each(("cue", "HH:MM:SS;FF PREROLL"), ("take", "NUMBER"))
   with_server(() => {
-    expect send("stranger", "cue\n") == "error usage: cue HH:MM:SS;FF PREROLL\n"
+    expect send("stranger", "{command}\n") == "error usage: {command} {arguments}\n"
     reply = write_bytes("stranger", "help\n", 1s)
     expect reply.bytes() == "error unknown command\n"
     expect reply.is_closed()
@@ -411,6 +414,49 @@ test "whatever fails, the deck is stopped and free once its editors have gone" w
     wait(1s)
     expect send("ann", "request\n") == "ok in-control\n"
     expect send("ann", "status\n").starts_with("ok stopped ")
+  })
+}
+
+// Has Ann, who is in control, set the tape rolling, and returns when she did.
+fn start_tape(command: Str, reply: Str) -> Int {
+  started_ms = checkpoint().at
+  expect send("ann", "{command}\n") == "{reply}\n"
+  started_ms
+}
+
+fn wait_until(started_ms: Int, elapsed: Duration) {
+  wait(Duration.from_ms(started_ms - checkpoint().at) + elapsed)
+}
+
+test "a recording is logged once, when it ends, however it ends" with scenarios {
+  ending = each("stop\n", "play\n", "cue 05:00:00;00 0\n", "release\n", "")
+  with_server(() => {
+    line_up(["ann", "bo"])
+    expect send("ann", "cue 00:00:59;00 0\n") == "ok cued 00:00:59;00\n"
+    started_ms = start_tape("record", "ok recording 00:00:59;00")
+    expect send("cy", "takes\ntake 1\n") == "ok takes 0\nerror no such take\n"
+    wait_until(started_ms, 2020ms)
+    if ending == "" { close("ann") } else { _ = send("ann", ending) }
+
+    logged = "ok takes 1\nok take 1 00:00:59;00 00:01:01;02 60\n"
+    expect send("cy", "takes\ntake 1\n") == logged
+    wait(10s)
+    if ending != "" { close("ann") }
+    close("bo")
+    expect send("cy", "takes\ntake 1\n") == logged
+  })
+}
+
+test "takes are numbered across editors, and count more than a day's frames" with scenarios {
+  with_server(() => {
+    line_up(["bo", "ann"])
+    expect send("bo", "record\n") == "ok recording 00:00:00;00\n"
+    close("bo")
+    expect receive("ann") == "granted\n"
+    expect send("ann", "cue 01:00:00;00 0\n") == "ok cued 01:00:00;00\n"
+    wait_until(start_tape("record", "ok recording 01:00:00;00"), 25h)
+    expect send("ann", "stop\ntake 2\n")
+      == "ok stopped 02:00:00;02\nok take 2 01:00:00;00 02:00:00;02 2697302\n"
   })
 }
 

@@ -1,6 +1,7 @@
 // The text of the commands and the replies.
 import ./deck { Display }
 import ./suite { Command, Reply, Standing }
+import ./takes { Take }
 import ./timecode { Frames, Timecode, spells }
 
 pub table BadLine       | message: Str {
@@ -12,6 +13,7 @@ pub table BadLine       | message: Str {
   skipped_label         | "drop-frame timecode skips that label"
   bad_preroll           | "a preroll is a whole number of frames"
   preroll_too_large     | "the preroll is too large"
+  take_usage            | "usage: take NUMBER"
 }
 
 // What a waiting client is sent, without asking, when control passes to it.
@@ -27,6 +29,9 @@ pub fn parse_command(line: [u8]) -> Command {
     ["request"] => :request
     ["release"] => :release
     ["status"] => :status
+    ["takes"] => :count_takes
+    ["take", number] if is_digits(number) => :show_take(number.to_int())
+    ["take", ..] => fail BadLine.take_usage
     ["cue", point, preroll] => :operate(:cue(parse_point(point), parse_preroll(preroll)))
     ["cue", ..] => fail BadLine.cue_usage
     ["play"] => :operate(:play)
@@ -47,14 +52,19 @@ fn parse_point(word: Str) -> Timecode {
 }
 
 fn parse_preroll(word: Str) -> Frames {
-  if not word.bytes.all(byte => byte.is_digit()) { fail BadLine.bad_preroll }
+  if not is_digits(word) { fail BadLine.bad_preroll }
   word.to_int() else fail BadLine.preroll_too_large
 }
+
+fn is_digits(word: Str) -> Bool { word.bytes.all(byte => byte.is_digit()) }
 
 pub fn reply_line(reply: Reply) -> Text {
   match reply {
     :standing(standing) => "ok {standing_text(standing)}\n"
     :status(display, standing) => "ok {display_text(display)} {standing_text(standing)}\n"
+    :take_count(count) => "ok takes {count}\n"
+    :found_take(found) => "ok {take_text(found)}\n"
+    :no_such_take => "error no such take\n"
     :done(display) => "ok {display_text(display)}\n"
     :refused(standing) => "refused {standing_text(standing)}\n"
   }
@@ -63,6 +73,11 @@ pub fn reply_line(reply: Reply) -> Text {
 pub fn error_line(problem: BadLine) -> Text { "error {problem.message}\n" }
 
 fn display_text(display: Display) -> Text { "{display.mode.name} {display.position}" }
+
+fn take_text(logged: Take) -> Text {
+  Take { number, recording } = logged
+  "take {number} {recording.start} {recording.end()} {recording.frames}"
+}
 
 fn standing_text(standing: Standing) -> Text {
   match standing {
@@ -78,6 +93,11 @@ spec fn says(words: [[u8]], command: Command) -> Bool {
     :request => words.size == 1 and words[0] == "request"
     :release => words.size == 1 and words[0] == "release"
     :status => words.size == 1 and words[0] == "status"
+    :count_takes => words.size == 1 and words[0] == "takes"
+    :show_take(number) => words.size == 2
+      and words[0] == "take"
+      and parsed_int(words[1]) is some(typed)
+      and if number is some(read_as) { read_as == typed } else { typed > Int.max_value() }
     :operate(:play) => words.size == 1 and words[0] == "play"
     :operate(:stop) => words.size == 1 and words[0] == "stop"
     :operate(:record) => words.size == 1 and words[0] == "record"

@@ -1,6 +1,8 @@
-// The edit suite: the deck, the line of clients that have asked for control of it, and their rules.
+// The edit suite: the deck, the line of clients that have asked for control of it, the log of what
+// they have recorded, and their rules.
 import shared_state { SharedState }
 import ./deck { Deck, Display, Operation }
+import ./takes { Take, TakeLog }
 import ./timecode { label_of, stepped_back }
 
 pub type ClientId = distinct Int
@@ -8,9 +10,17 @@ pub type ClientId = distinct Int
 // A client that is waiting in place 1 is the next to get control.
 pub type Standing = in_control | waiting(place: Int) | not_in_line
 
-pub type Command = request | release | status | operate(Operation)
+// A take's number is none if it's too large for an Int, and so for any take.
+pub type Command = request | release | status | count_takes | show_take(Int?) | operate(Operation)
 
-pub type Reply = standing(Standing) | status(Display, Standing) | done(Display) | refused(Standing)
+pub type Reply =
+  | standing(Standing)
+  | status(Display, Standing)
+  | take_count(Int)
+  | found_take(Take)
+  | no_such_take
+  | done(Display)
+  | refused(Standing)
 
 // The first client in `line` is the one in control, so there can't be two, and the deck can't be
 // free while someone waits. Each change copies the line, which the limit on connections keeps
@@ -18,6 +28,7 @@ pub type Reply = standing(Standing) | status(Display, Standing) | done(Display) 
 pub type Suite {
   pub readonly deck: Deck = deck.new(),
   line: List<ClientId> = [],
+  log: TakeLog = takes.new(),
   clients_admitted: Int = 0,
   ids_given: ProofOnly<List<ClientId>> = proof_only([]),
 }
@@ -33,8 +44,10 @@ pub type Suite {
   claim every method { (old @ids_given).is_prefix_of(@ids_given) }
   claim every id in @ids_given { Int(id) <= @clients_admitted }
 
-  // Only a command changes the deck or the line.
-  claim every method except [handle] { @deck == old @deck and @line == old @line }
+  // Only a command changes the deck, the line or the log.
+  claim every method except [handle] {
+    @deck == old @deck and @line == old @line and @log == old @log
+  }
 
 pub shared port SharedSuite = SharedState<Suite>
 
@@ -65,11 +78,11 @@ pub fn Suite.standing(self, client: ClientId) -> Standing {
   if place == 0 { :in_control } else { :waiting(place) }
 }
 
-// Carries out a client's command. This is the only way to change the deck or the line, and a
-// disconnect is a release.
+// Carries out a client's command. This is the only way to change the deck, the line or the log, and
+// a disconnect is a release.
 pub fn Suite.handle(edit self, client: ClientId, command: Command, now: MonotonicTime) -> Reply {
   spec had_control = (old @line).first() == client
-  claim never panics
+  claim never panics except [takes.out_of_numbers]
 
   // Nothing from a client that isn't in control changes the deck.
   claim if not had_control { @deck == old @deck }
@@ -93,7 +106,7 @@ pub fn Suite.handle(edit self, client: ClientId, command: Command, now: Monotoni
   claim @line == match command {
     :request => if (old @line).has(client) { old @line } else { old @line + [client] }
     :release => without(old @line, client)
-    :status | :operate(_) => old @line
+    :status | :count_takes | :show_take(_) | :operate(_) => old @line
   }
 
   // Whatever one client sends, no other loses control, loses its place or moves back.
@@ -113,7 +126,7 @@ pub fn Suite.handle(edit self, client: ClientId, command: Command, now: Monotoni
   claim if command is :status { result == :status(@deck.display(now), @standing(client)) }
 
   // Not even the controller changes the deck by asking about it, or by asking for it again.
-  claim if command is :request | :status { @deck == old @deck }
+  claim if command is :request | :status | :count_takes | :show_take(_) { @deck == old @deck }
 
   has_control = @controller() == client
   match command {
@@ -122,17 +135,25 @@ pub fn Suite.handle(edit self, client: ClientId, command: Command, now: Monotoni
       :standing(@standing(client))
     }
     :release => {
-      if has_control { @deck = @deck.after(:stop, now) }
+      if has_control { operate(edit @deck, edit @log, :stop, now) }
       if @line.find(client) is some(place) { _ = @line.remove(place) }
       :standing(:not_in_line)
     }
     :status => :status(@deck.display(now), @standing(client))
+    :count_takes => :take_count(@log.count)
+    :show_take(some(number)) => :found_take(@log.get(number) else return :no_such_take)
+    :show_take(none) => :no_such_take
     :operate(operation) => {
       if not has_control { return :refused(@standing(client)) }
-      @deck = @deck.after(operation, now)
+      operate(edit @deck, edit @log, operation, now)
       :done(@deck.display(now))
     }
   }
+}
+
+fn operate(edit deck: Deck, edit log: TakeLog, operation: Operation, now: MonotonicTime) {
+  if deck.recording_ended_by(operation, now) is some(recording) { log.add(recording) }
+  deck = deck.after(operation, now)
 }
 
 spec fn without(line: [ClientId], client: ClientId) -> [ClientId] {

@@ -29,6 +29,8 @@ test "the suite agrees with a model that hands out tickets" (steps: List<(Editor
           == if standing is :in_control { Display { ..before, mode: :stopped } } else { before }
       }
       :status => expect reply == :status(before, standing) and after == before
+      :count_takes => expect reply is :take_count(_) and after == before
+      :show_take(_) => expect reply is :found_take(_) | :no_such_take and after == before
       :operate(_) if standing is not :in_control =>
         expect reply == :refused(standing) and after == before
       :operate(operation) => {

@@ -1,0 +1,26 @@
+// The log of takes, which numbers each recording that has ended, and keeps the latest.
+import ./deck { Recording }
+
+const takes_kept = 1000
+
+pub data Take { number: Int, recording: Recording }
+
+// Every command copies the suite, so the list is frozen, and only a new take copies it.
+pub type TakeLog { pub readonly count: Int = 0, latest: Frozen<List<Recording>> = Frozen.of([]) }
+  claim @latest.size == min(@count, takes_kept)
+
+pub fn new() -> TakeLog { TakeLog {} }
+
+pub fn TakeLog.add(edit self, recording: Recording) {
+  @count = @count.checked_add(1) else out_of_numbers()
+  @latest = Frozen.of(@latest.last_items(takes_kept - 1) + [recording])
+}
+
+// At a take for every frame, this is ten billion years away.
+pub fn out_of_numbers() -> never { panic("2^63 takes have been logged") }
+
+pub fn TakeLog.get(self, number: Int) -> Take? {
+  forgotten = @count - @latest.size
+  if not (forgotten < number <= @count) { return none }
+  Take { number, recording: @latest[number - forgotten - 1] }
+}
