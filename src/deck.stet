@@ -1,5 +1,6 @@
 // The simulated tape deck. It doesn't know who is in control. No timer moves its tape: the position
-// is worked out from the time whenever someone looks.
+// is worked out from the time whenever someone looks. So is where an edit punches in and out, which
+// is why a late server can't record a frame too many.
 import ./timecode { Frames, Timecode, label_of, stepped_back }
 
 // 29.97 frames a second is exactly 30,000 frames in 1,001 seconds, or 3 in 100.1 ms.
@@ -9,16 +10,25 @@ const micros_per_cycle = 100_100
 // Where and when the tape started to move.
 pub data Roll { start: Timecode, since: MonotonicTime }
 
+const frames_in_12_hours = 1_294_704
+
+pub type EditLength = Int where 1 <= it <= frames_in_12_hours
+
+// An edit rolls for `preroll` frames up to `in_point`, and then records `length` frames.
+pub data Edit { in_point: Timecode, length: EditLength, preroll: Frames }
+
 // A deck that's recording had played `lead_in` frames of its roll when it started to record.
+// An edit stays on the deck after it has finished, until the next operation.
 pub type Deck =
   | stopped(Timecode)
   | cued(Timecode)
   | playing(Roll)
   | recording(roll: Roll, lead_in: Frames)
+  | editing(plan: Edit, since: MonotonicTime)
 
-pub type Operation = cue(point: Timecode, preroll: Frames) | play | stop | record
+pub type Operation = cue(point: Timecode, preroll: Frames) | play | stop | record | make_edit(Edit)
 
-pub type Mode = stopped | cued | playing | recording
+pub type Mode = stopped | cued | playing | prerolling | recording
 
 // What the deck's front panel shows.
 pub data Display { mode: Mode, position: Timecode }
@@ -39,6 +49,7 @@ pub fn Deck.display(self, now: MonotonicTime) -> Display {
     :cued(position) => result.mode is :cued and result.position == position
     :playing(roll) => result.mode is :playing and has_rolled_to(roll, result.position, now)
     :recording(roll, _) => result.mode is :recording and has_rolled_to(roll, result.position, now)
+    :editing(plan, since) => shows_edit(result, plan, frames_gone_by(since, now))
   }
 
   match self {
@@ -46,7 +57,13 @@ pub fn Deck.display(self, now: MonotonicTime) -> Display {
     :cued(position) => Display { mode: :cued, position }
     :playing(roll) => Display { mode: :playing, position: roll.position(now) }
     :recording(roll, _) => Display { mode: :recording, position: roll.position(now) }
+    :editing(plan, since) => plan.display(frames_between(since, now))
   }
+}
+
+// An edit is in progress from the start of its preroll until the tape reaches OUT.
+pub fn Deck.is_in_edit(self, now: MonotonicTime) -> Bool {
+  self is :editing(_, _) and @display(now).mode is not :stopped
 }
 
 // Returns the deck as it is after an operation.
@@ -57,28 +74,46 @@ pub fn Deck.after(self, operation: Operation, now: MonotonicTime) -> Deck {
     :cue(point, preroll) =>
       result is :cued(parked) and label_of(parked) == stepped_back(label_of(point), preroll)
     :play => result is :playing(roll) and carries_on(self, roll, now)
+    :make_edit(plan) => result == :editing(plan, now)
     :stop => result == :stopped(@display(now).position)
+    :record if @is_in_edit(now) => result == self
     :record => result is :recording(roll, _) and carries_on(self, roll, now)
   }
 
-  // Only a cue makes the tape jump.
-  claim if operation is not :cue(_, _) { result.display(now).position == @display(now).position }
+  // Only a cue or an edit makes the tape jump.
+  claim if operation is :play | :stop | :record {
+    result.display(now).position == @display(now).position
+  }
 
   match operation {
     :cue(point, preroll) => :cued(point.minus(preroll))
     :play => :playing(@roll(now))
     :stop => :stopped(@display(now).position)
-    :record if self is :recording(_, _) => self
-    :record => :recording(@roll(now), @roll(now).frames(now))
+    :record if self is :recording(_, _) or @is_in_edit(now) => self
+    :record => {
+      roll = @roll(now)
+      :recording(roll, frames_between(roll.since, now))
+    }
+    :make_edit(plan) => :editing(plan, now)
   }
 }
 
 // Returns what the deck has recorded since its last break, if that's a frame or more.
 pub fn Deck.recorded(self, now: MonotonicTime) -> Recording? {
-  :recording(roll, lead_in) = self else return none
-  frames = roll.frames(now) - lead_in
-  if frames < 1 { return none }
-  Recording { start: roll.start.plus(lead_in), frames }
+  (start, frames) = match self {
+    :stopped(_) | :cued(_) | :playing(_) => return none
+    :recording(roll, lead_in) =>
+      (roll.start.plus(lead_in), frames_between(roll.since, now) - lead_in)
+    :editing(plan, since) =>
+      (plan.in_point, min(frames_between(since, now) - plan.preroll, plan.length))
+  }
+
+  if frames < 1 { none } else { Recording { start, frames } }
+}
+
+// Returns what an edit recorded, if the deck has stopped by itself on its OUT, and is still there.
+pub fn Deck.finished_edit(self, now: MonotonicTime) -> Recording? {
+  if self is :editing(_, _) and not @is_in_edit(now) { @recorded(now) } else { none }
 }
 
 // Returns the recording that an operation would leave behind. Only `record` can carry one on.
@@ -90,26 +125,59 @@ pub fn Deck.recording_ended_by(self, operation: Operation, now: MonotonicTime) -
 // gone by, so the tape would fall behind at each `play` or `record`.
 fn Deck.roll(self, now: MonotonicTime) -> Roll {
   match self {
-    :stopped(start) | :cued(start) => Roll { start, since: now }
     :playing(roll) | :recording(roll, _) => roll
+    :editing(plan, since) if @is_in_edit(now) => Roll { start: plan.parking_point(), since }
+    :stopped(_) | :cued(_) | :editing(_, _) => Roll { start: @display(now).position, since: now }
   }
 }
 
-fn Roll.position(self, now: MonotonicTime) -> Timecode { @start.plus(@frames(now)) }
+fn Edit.parking_point(self) -> Timecode { @in_point.minus(@preroll) }
+
+// The mode goes by the frames that have gone by. A preroll of a day or more passes IN on its way.
+fn Edit.display(self, gone_by: Frames) -> Display {
+  if gone_by - @preroll >= @length {
+    return Display { mode: :stopped, position: @in_point.plus(@length) }
+  }
+
+  Display {
+    mode: if gone_by < @preroll { :prerolling } else { :recording },
+    position: @parking_point().plus(gone_by),
+  }
+}
+
+fn Roll.position(self, now: MonotonicTime) -> Timecode { @start.plus(frames_between(@since, now)) }
 
 // The clock never goes back, but this has an answer for any time. Every release comes through here,
 // and one that panicked would leave the deck with a client that has gone.
-fn Roll.frames(self, now: MonotonicTime) -> Frames {
-  if now < @since { return 0 }
-  (now - @since).micros() * frames_per_cycle / micros_per_cycle
+fn frames_between(since: MonotonicTime, now: MonotonicTime) -> Frames {
+  if now < since { return 0 }
+  (now - since).micros() * frames_per_cycle / micros_per_cycle
 }
 
 // The rest is the specification that the claims use. It shares nothing with the code above.
 
-// The tape has moved by as many whole frames as have gone by, at 30,000 in 1,001 seconds.
+// This counts whole frames, at 30,000 in 1,001 seconds.
+spec fn frames_gone_by(since: MonotonicTime, now: MonotonicTime) -> Int {
+  max((now - since).micros(), 0) * 30_000 / 1_001_000_000
+}
+
+// The tape has moved by as many frames as have gone by.
 spec fn has_rolled_to(roll: Roll, position: Timecode, now: MonotonicTime) -> Bool {
-  frames = max((now - roll.since).micros(), 0) * 30_000 / 1_001_000_000
-  stepped_back(label_of(position), frames) == label_of(roll.start)
+  stepped_back(label_of(position), frames_gone_by(roll.since, now)) == label_of(roll.start)
+}
+
+// An edit prerolls until it's at IN, records from there, and stays on OUT.
+spec fn shows_edit(display: Display, plan: Edit, gone_by: Int) -> Bool {
+  past_in = gone_by - plan.preroll
+  here = label_of(display.position)
+  in_point = label_of(plan.in_point)
+  if past_in < 0 {
+    display.mode is :prerolling and here == stepped_back(in_point, -past_in)
+  } else if past_in < plan.length {
+    display.mode is :recording and stepped_back(here, past_in) == in_point
+  } else {
+    display.mode is :stopped and stepped_back(here, plan.length) == in_point
+  }
 }
 
 // A tape at rest starts now from where it is, and one that's moving isn't disturbed.
@@ -117,5 +185,10 @@ spec fn carries_on(deck: Deck, roll: Roll, now: MonotonicTime) -> Bool {
   match deck {
     :stopped(position) | :cued(position) => roll.start == position and roll.since == now
     :playing(earlier) | :recording(earlier, _) => roll == earlier
+    :editing(plan, since) if frames_gone_by(since, now) < plan.preroll + plan.length => roll.since
+        == since
+      and label_of(roll.start) == stepped_back(label_of(plan.in_point), plan.preroll)
+    :editing(plan, _) => roll.since == now
+      and stepped_back(label_of(roll.start), plan.length) == label_of(plan.in_point)
   }
 }

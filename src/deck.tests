@@ -4,6 +4,10 @@ fn cued_at(point: Str, preroll: Frames) -> Deck {
   new().after(:cue(timecode.parse(point), preroll), start)
 }
 
+fn edit_of(in_point: Str, length: EditLength, preroll: Frames) -> Operation {
+  :make_edit(Edit { in_point: timecode.parse(in_point), length, preroll })
+}
+
 fn shown(deck: Deck, elapsed: Duration) -> Text {
   display = deck.display(start + elapsed)
   "{display.mode.name} {display.position}"
@@ -87,8 +91,54 @@ test "a second record carries a recording on, and anything else ends it" {
   expect deck.recording_ended_by(:record, start + 1020ms) is none
   expect recorded_text(deck.after(:record, start + 1020ms), 2020ms) == "00:00:00;00 00:00:02;00 60"
 
-  operation = each(Operation.play, :stop, :cue(timecode.midnight, 0))
+  operation =
+    each(Operation.play, :stop, :cue(timecode.midnight, 0), edit_of("05:00:00;00", 1, 200_000))
   expect deck.recording_ended_by(operation, start + 1020ms)
     == Recording { start: timecode.midnight, frames: 30 }
   expect recorded_text(deck.after(operation, start + 1020ms), 1h) == "nothing"
+}
+
+test "an edit punches in and out on the microsecond, however late anyone looks" {
+  (elapsed, display, recorded) = each(
+    (0s, "prerolling 01:00:58;00", "nothing"),
+    (2_001_999us, "prerolling 01:00:59;29", "nothing"),
+    (2_002_000us, "recording 01:01:00;02", "nothing"),
+    (2_035_367us, "recording 01:01:00;03", "01:01:00;02 01:01:00;03 1"),
+    (3_937_266us, "recording 01:01:01;29", "01:01:00;02 01:01:01;29 57"),
+    (3_937_267us, "stopped 01:01:02;00", "01:01:00;02 01:01:02;00 58"),
+    (100_000h, "stopped 01:01:02;00", "01:01:00;02 01:01:02;00 58"),
+  )
+  deck = new().after(edit_of("01:01:00;02", 58, 60), start)
+  expect shown(deck, elapsed) == display and recorded_text(deck, elapsed) == recorded
+}
+
+test "a preroll of over a day passes IN and OUT without recording" {
+  deck = new().after(edit_of("05:00:00;00", 30, 2_589_408 + 30), start)
+  expect shown(deck, 1020ms) == "prerolling 05:00:00;00"
+  expect shown(deck, 2020ms) == "prerolling 05:00:01;00"
+  expect recorded_text(deck, 24h) == "nothing"
+  expect shown(deck, 24h + 1s) == "recording 05:00:00;02"
+  expect recorded_text(deck, 25h) == "05:00:00;00 05:00:01;00 30"
+}
+
+test "the largest preroll never ends" {
+  deck = new().after(edit_of("00:00:00;00", 1_294_704, Int.max_value()), start)
+  expect shown(deck, 0s) == "prerolling 01:37:44;01"
+  expect deck.display(MonotonicTime.distant_future()).mode is :prerolling
+}
+
+test "record changes nothing during an edit, and starts from OUT after it" {
+  deck = new().after(edit_of("00:00:10;00", 30, 30), start)
+  expect deck.after(:record, start + each(0s, 1s, 2_001_999us)) == deck
+  expect deck.recording_ended_by(:record, start + 2_001_999us) is none
+
+  expect deck.recording_ended_by(:record, start + 1h)?.frames == 30
+  expect recorded_text(deck.after(:record, start + 1h), 1h + 1001ms) == "00:00:11;00 00:00:12;00 30"
+}
+
+test "play rolls on from an edit as if it had played all along, or else from OUT" {
+  deck = new().after(edit_of("00:00:10;00", 30, 30), start)
+  playing = deck.after(:play, start + each(0s, 520ms, 2_001_999us))
+  expect playing == cued_at("00:00:10;00", 30).after(:play, start)
+  expect shown(deck.after(:play, start + 1h), 1h + 1001ms) == "playing 00:00:12;00"
 }

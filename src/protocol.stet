@@ -66,6 +66,7 @@ pub fn reply_line(reply: Reply) -> Text {
     :found_take(found) => "ok {take_text(found)}\n"
     :no_such_take => "error no such take\n"
     :done(display) => "ok {display_text(display)}\n"
+    :edit_in_progress => "error edit in progress\n"
     :refused(standing) => "refused {standing_text(standing)}\n"
   }
 }
@@ -105,5 +106,6 @@ spec fn says(words: [[u8]], command: Command) -> Bool {
       and words[0] == "cue"
       and spells(words[1], point)
       and parsed_int(words[2]) == preroll
+    :operate(:make_edit(_)) => false
   }
 }

@@ -20,6 +20,7 @@ pub type Reply =
   | found_take(Take)
   | no_such_take
   | done(Display)
+  | edit_in_progress
   | refused(Standing)
 
 // The first client in `line` is the one in control, so there can't be two, and the deck can't be
@@ -78,6 +79,14 @@ pub fn Suite.standing(self, client: ClientId) -> Standing {
   if place == 0 { :in_control } else { :waiting(place) }
 }
 
+// Returns the log as clients see it. An edit's take is in it from the moment that the edit
+// finishes, though it isn't stored until the next operation.
+fn Suite.log_at(self, now: MonotonicTime) -> TakeLog {
+  var log = @log
+  if @deck.finished_edit(now) is some(recording) { log.add(recording) }
+  log
+}
+
 // Carries out a client's command. This is the only way to change the deck, the line or the log, and
 // a disconnect is a release.
 pub fn Suite.handle(edit self, client: ClientId, command: Command, now: MonotonicTime) -> Reply {
@@ -87,9 +96,12 @@ pub fn Suite.handle(edit self, client: ClientId, command: Command, now: Monotoni
   // Nothing from a client that isn't in control changes the deck.
   claim if not had_control { @deck == old @deck }
 
-  // An operation is carried out for the controller. Anyone else is refused and told their place.
+  // An operation is carried out for the controller, except `record` during an edit. Anyone else is
+  // refused and told their place.
   claim if command is :operate(operation) {
-    if had_control {
+    if had_control and operation is :record and (old @deck).is_in_edit(now) {
+      @deck == old @deck and result is :edit_in_progress
+    } else if had_control {
       @deck == (old @deck).after(operation, now) and result == :done(@deck.display(now))
     } else {
       result == :refused(@standing(client))
@@ -140,11 +152,12 @@ pub fn Suite.handle(edit self, client: ClientId, command: Command, now: Monotoni
       :standing(:not_in_line)
     }
     :status => :status(@deck.display(now), @standing(client))
-    :count_takes => :take_count(@log.count)
-    :show_take(some(number)) => :found_take(@log.get(number) else return :no_such_take)
+    :count_takes => :take_count(@log_at(now).count)
+    :show_take(some(number)) => :found_take(@log_at(now).get(number) else return :no_such_take)
     :show_take(none) => :no_such_take
     :operate(operation) => {
       if not has_control { return :refused(@standing(client)) }
+      if operation is :record and @deck.is_in_edit(now) { return :edit_in_progress }
       operate(edit @deck, edit @log, operation, now)
       :done(@deck.display(now))
     }

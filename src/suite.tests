@@ -13,6 +13,7 @@ test "the suite agrees with a model that hands out tickets" (steps: List<(Editor
   for ticket, (editor, command, pause_ms) in steps {
     now += Duration.from_ms(pause_ms)
     before = suite.deck.display(now)
+    was_in_edit = suite.deck.is_in_edit(now)
     standing = standing_by_ticket(tickets, editor)
     reply = suite.handle(clients[Int(editor)], command, now)
     after = suite.deck.display(now)
@@ -33,6 +34,7 @@ test "the suite agrees with a model that hands out tickets" (steps: List<(Editor
       :show_take(_) => expect reply is :found_take(_) | :no_such_take and after == before
       :operate(_) if standing is not :in_control =>
         expect reply == :refused(standing) and after == before
+      :operate(:record) if was_in_edit => expect reply == :edit_in_progress and after == before
       :operate(operation) => {
         expect reply == :done(after)
         expect after == match operation {
@@ -40,6 +42,10 @@ test "the suite agrees with a model that hands out tickets" (steps: List<(Editor
           :play => Display { ..before, mode: :playing }
           :stop => Display { ..before, mode: :stopped }
           :record => Display { ..before, mode: :recording }
+          :make_edit(plan) => Display {
+            mode: if plan.preroll == 0 { :recording } else { :prerolling },
+            position: plan.in_point.minus(plan.preroll),
+          }
         }
       }
     }

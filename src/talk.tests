@@ -48,13 +48,13 @@ fn editor(name: Str, turn: Int, script: [Step]) -> Client {
   Client { name, steps: [dial, start] + script }
 }
 
-// In these tests only Ann cues, only Bo plays and only Cy records, so the deck shows who changed
-// it. No controller stops what it has started, so after that, someone else must have.
+// In these tests only Ann cues or edits, only Bo plays and only Cy records, so the deck shows who
+// changed it. No controller stops what it has started, so after that, someone else must have.
 fn is_deck_as_its_controller_left_it() -> Bool {
   (deck, controller) = shared_state.read(SharedSuite, suite => (suite.deck, suite.controller()))
   match deck {
     :stopped(_) => not (controller is some(client) and Obeyed.has(client))
-    :cued(_) => controller == ann
+    :cued(_) | :editing(_, _) => controller == ann
     :playing(_) => controller == bo
     :recording(_, _) => controller == cy
   }

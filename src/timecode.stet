@@ -92,6 +92,11 @@ pub fn Timecode.plus(self, distance: Frames) -> Timecode {
   from_frame_count((@frame_count() + distance % frames_per_day) % frames_per_day)
 }
 
+// Returns how far forward `later` is, through midnight if need be.
+pub fn Timecode.frames_until(self, later: Timecode) -> FrameCount {
+  (later.frame_count() - @frame_count()).floor_mod(frames_per_day)
+}
+
 // Reads `HH:MM:SS;FF`. A colon before the frames is refused, since it marks non-drop timecode,
 // which names a different frame.
 pub fn parse(text: Str) -> Timecode {
