@@ -172,6 +172,8 @@ test "a bad line doesn't disturb a recording, whoever sends it" with scenarios {
     (copy "cue 01:01:00;00 5".bytes, "drop-frame timecode skips that label"),
     (copy "cue 01:00:00;00 x".bytes, "a preroll is a whole number of frames"),
     (copy "cue 01:00:00;00 9223372036854775808".bytes, "the preroll is too large"),
+    (copy "edit 01:00:00;00 01:00:10;00".bytes, "usage: edit IN OUT PREROLL"),
+    (copy "edit 01:00:10;00 01:00:00;00 0".bytes, "an edit runs from one frame to 12 hours"),
     (copy "takes 1".bytes, "unknown command"),
     (copy "take +1".bytes, "usage: take NUMBER"),
   )
@@ -216,7 +218,8 @@ test "a cue parks the deck its preroll before the cue point" with scenarios {
 }
 
 test "a client that isn't in control is refused, and told its place" with scenarios {
-  command = each("cue 02:00:00;00 0\n", "play\n", "stop\n", "record\n")
+  command =
+    each("cue 02:00:00;00 0\n", "play\n", "stop\n", "record\n", "edit 02:00:00;00 02:00:10;00 0\n")
   with_server(() => {
     expect send("stranger", command) == "refused not-in-line\n"  // A free deck has to be asked for.
     line_up(["ann", "bo", "cy"])
@@ -283,7 +286,8 @@ test "a stranger that sends something other than a command is disconnected" with
 }
 
 test "a malformed command doesn't make a stranger an editor" with scenarios {
-  (command, arguments) = each(("cue", "HH:MM:SS;FF PREROLL"), ("take", "NUMBER"))
+  (command, arguments) =
+    each(("cue", "HH:MM:SS;FF PREROLL"), ("edit", "IN OUT PREROLL"), ("take", "NUMBER"))
   with_server(() => {
     expect send("stranger", "{command}\n") == "error usage: {command} {arguments}\n"
     reply = write_bytes("stranger", "help\n", 1s)
@@ -457,6 +461,70 @@ test "takes are numbered across editors, and count more than a day's frames" wit
     wait_until(start_tape("record", "ok recording 01:00:00;00"), 25h)
     expect send("ann", "stop\ntake 2\n")
       == "ok stopped 02:00:00;02\nok take 2 01:00:00;00 02:00:00;02 2697302\n"
+  })
+}
+
+test "a disconnect cuts an edit short, and the next editor plays through its OUT" with scenarios {
+  with_server(() => {
+    line_up(["ann", "bo"])
+    wait_until(start_tape("edit 00:10:00;00 00:11:00;02 30", "ok prerolling 00:09:59;00"), 3020ms)
+    close("ann")
+    expect receive("bo") == "granted\n"
+    expect send("bo", "take 1\n") == "ok take 1 00:10:00;00 00:10:02;00 60\n"
+    expect send("bo", "play\n") == "ok playing 00:10:02;00\n"
+    wait(2m)
+    expect receive("bo") == ""
+    expect send("bo", "status\n").starts_with("ok playing ")
+    expect send("bo", "takes\n") == "ok takes 1\n"
+  })
+}
+
+test "record is an error in a preroll, and play rolls on past IN and OUT" with scenarios {
+  with_server(() => {
+    line_up(["ann", "bo"])
+    started_ms = start_tape("edit 00:00:10;00 00:00:11;00 30", "ok prerolling 00:00:09;00")
+    wait_until(started_ms, 520ms)
+    expect send("ann", "record\nplay\n") == "error edit in progress\nok playing 00:00:09;15\n"
+    wait_until(started_ms, 3020ms)
+    expect send("ann", "status\ntakes\n") == "ok playing 00:00:12;00 in-control\nok takes 0\n"
+  })
+}
+
+test "a second record carries a take on, and an edit ends it" with scenarios {
+  with_server(() => {
+    line_up(["ann", "bo"])
+    expect send("ann", "cue 00:00:59;00 0\n") == "ok cued 00:00:59;00\n"
+    started_ms = start_tape("record", "ok recording 00:00:59;00")
+    wait_until(started_ms, 1020ms)
+    expect send("ann", "record\ntakes\n") == "ok recording 00:01:00;02\nok takes 0\n"
+    wait_until(started_ms, 2020ms)
+    expect send("ann", "edit 05:00:00;00 05:00:01;00 2589408\ntake 1\n")
+      == "ok prerolling 05:00:00;00\nok take 1 00:00:59;00 00:01:01;02 60\n"
+    wait(1m)
+    expect send("ann", "status\n").starts_with("ok prerolling ")
+
+    position = send("ann", "stop\n").trim_prefix("ok stopped ").trim()
+    expect send("ann", "record\nstop\ntakes\n")
+      == "ok recording {position}\nok stopped {position}\nok takes 1\n"
+  })
+}
+
+test "an edit that's cut short logs what it recorded, and nothing of it happens later"
+    with scenarios {
+  (command, reply, mode) = each(
+    ("stop", "ok stopped 00:00:11;00", "stopped"),
+    ("cue 00:00:11;00 0", "ok cued 00:00:11;00", "cued"),
+    ("play", "ok playing 00:00:11;00", "playing"),
+    ("edit 00:00:10;00 00:00:12;00 2589408", "ok prerolling 00:00:10;00", "prerolling"),
+    ("release", "ok not-in-line", "stopped"),
+  )
+  with_server(() => {
+    line_up(["ann"])
+    wait_until(start_tape("edit 00:00:10;00 00:00:12;00 30", "ok prerolling 00:00:09;00"), 2020ms)
+    expect send("ann", "record\n{command}\n") == "error edit in progress\n{reply}\n"
+    wait(30s)
+    expect send("ann", "takes\ntake 1\n") == "ok takes 1\nok take 1 00:00:10;00 00:00:11;00 30\n"
+    expect send("ann", "status\n").starts_with("ok {mode} ")
   })
 }
 

@@ -1,5 +1,5 @@
 // The text of the commands and the replies.
-import ./deck { Display }
+import ./deck { Display, Edit, EditLength }
 import ./suite { Command, Reply, Standing }
 import ./takes { Take }
 import ./timecode { Frames, Timecode, spells }
@@ -13,6 +13,8 @@ pub table BadLine       | message: Str {
   skipped_label         | "drop-frame timecode skips that label"
   bad_preroll           | "a preroll is a whole number of frames"
   preroll_too_large     | "the preroll is too large"
+  edit_usage            | "usage: edit IN OUT PREROLL"
+  bad_edit_length       | "an edit runs from one frame to 12 hours"
   take_usage            | "usage: take NUMBER"
 }
 
@@ -20,7 +22,7 @@ pub table BadLine       | message: Str {
 pub const granted_line = "granted\n"
 
 pub fn parse_command(line: [u8]) -> Command {
-  // A typo is never taken for a command, and a cue has the point and the preroll that were typed.
+  // A typo is never taken for a command, and a command has just the arguments that were typed.
   claim never panics
   claim if succeeds { says(line.word_list(), result) }
 
@@ -34,11 +36,23 @@ pub fn parse_command(line: [u8]) -> Command {
     ["take", ..] => fail BadLine.take_usage
     ["cue", point, preroll] => :operate(:cue(parse_point(point), parse_preroll(preroll)))
     ["cue", ..] => fail BadLine.cue_usage
+    ["edit", in_word, out_word, preroll] =>
+      :operate(:make_edit(parse_edit(in_word, out_word, preroll)))
+    ["edit", ..] => fail BadLine.edit_usage
     ["play"] => :operate(:play)
     ["stop"] => :operate(:stop)
     ["record"] => :operate(:record)
     else => fail BadLine.unknown_command
   }
+}
+
+// The leftmost fault is the one that's reported, and the length is checked last.
+fn parse_edit(in_word: Str, out_word: Str, preroll_word: Str) -> Edit {
+  in_point = parse_point(in_word)
+  out_point = parse_point(out_word)
+  preroll = parse_preroll(preroll_word)
+  length = EditLength.of(in_point.frames_until(out_point)) else fail BadLine.bad_edit_length
+  Edit { in_point, length, preroll }
 }
 
 fn parse_point(word: Str) -> Timecode {
@@ -106,6 +120,10 @@ spec fn says(words: [[u8]], command: Command) -> Bool {
       and words[0] == "cue"
       and spells(words[1], point)
       and parsed_int(words[2]) == preroll
-    :operate(:make_edit(_)) => false
+    :operate(:make_edit(plan)) => words.size == 4
+      and words[0] == "edit"
+      and spells(words[1], plan.in_point)
+      and spells(words[2], plan.in_point.plus(plan.length))
+      and parsed_int(words[3]) == plan.preroll
   }
 }
