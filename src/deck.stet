@@ -116,6 +116,14 @@ pub fn Deck.finished_edit(self, now: MonotonicTime) -> Recording? {
   if self is :editing(_, _) and not @is_in_edit(now) { @recorded(now) } else { none }
 }
 
+// Returns when the deck's edit reaches OUT, unless its preroll is too long for any clock.
+pub fn Deck.edit_end_time(self) -> MonotonicTime? {
+  :editing(plan, since) = self else return none
+  frames = i128(plan.preroll) + plan.length
+  micros = try Int.of((frames * micros_per_cycle + frames_per_cycle - 1) / frames_per_cycle)
+  since + try Duration.checked_from_micros(micros)
+}
+
 // Returns the recording that an operation would leave behind. Only `record` can carry one on.
 pub fn Deck.recording_ended_by(self, operation: Operation, now: MonotonicTime) -> Recording? {
   if operation is :record and @display(now).mode is :recording { none } else { @recorded(now) }

@@ -125,6 +125,7 @@ test "the largest preroll never ends" {
   deck = new().after(edit_of("00:00:00;00", 1_294_704, Int.max_value()), start)
   expect shown(deck, 0s) == "prerolling 01:37:44;01"
   expect deck.display(MonotonicTime.distant_future()).mode is :prerolling
+  expect deck.edit_end_time() is none
 }
 
 test "record changes nothing during an edit, and starts from OUT after it" {
@@ -141,4 +142,15 @@ test "play rolls on from an edit as if it had played all along, or else from OUT
   playing = deck.after(:play, start + each(0s, 520ms, 2_001_999us))
   expect playing == cued_at("00:00:10;00", 30).after(:play, start)
   expect shown(deck.after(:play, start + 1h), 1h + 1001ms) == "playing 00:00:12;00"
+}
+
+test "an edit's end time is the first moment that it's finished" (
+  point: Timecode,
+  length: EditLength,
+  preroll: u32,
+) {
+  deck = new().after(:make_edit(Edit { in_point: point, length, preroll }), start)
+  end_time = deck.edit_end_time() else panic("the edit never ends")
+  expect deck.finished_edit(end_time - 1us) is none
+  expect deck.finished_edit(end_time) == Recording { start: point, frames: length }
 }

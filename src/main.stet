@@ -10,11 +10,13 @@ import ./session { Session }
 import ./suite { SharedSuite }
 import ./talk
 
-// The claims of these functions cover every way to reach the deck and the line.
+// The claims of these functions cover every way to reach the deck, the line and the log.
 claim never uses SharedSuite except [
   session.open,
   Session.run,
   Session.standing,
+  Session.finished_edit,
+  session.run_edit_timer,
   session.disconnect,
 ]
 
@@ -37,6 +39,7 @@ fn main() {
       port => Console.line("listening on {address.line_with_port(port)}"),
       connection => talk.handle_connection(edit connection),
       talk.send_goodbye,
+      background: session.run_edit_timer,
     )
     if not has_listened { tasks.quit(1) }
   }

@@ -21,6 +21,9 @@ pub table BadLine       | message: Str {
 // What a waiting client is sent, without asking, when control passes to it.
 pub const granted_line = "granted\n"
 
+// What the controller is sent, without asking, when its edit reaches OUT.
+pub fn finished_line(logged: Take) -> Text { "finished {take_text(logged)}\n" }
+
 pub fn parse_command(line: [u8]) -> Command {
   // A typo is never taken for a command, and a command has just the arguments that were typed.
   claim never panics

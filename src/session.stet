@@ -3,14 +3,17 @@
 import shared_state
 import tasks
 import ./suite { ClientId, Command, Reply, SharedSuite, Standing, Suite }
+import ./takes { Take }
 
-const control_passed = tasks.Notify.new()
+const notice_due = tasks.Notify.new()
+const edit_started = tasks.Notify.new()
 
 // However a connection ends, even in a panic, its Session is dropped, and that releases its place.
 pub unique type Session { pub readonly client: ClientId } cleanup disconnect(client)
 
-// A command's reply, and where its sender stood just before and just after it.
-pub data Outcome { before: Standing, reply: Reply, after: Standing }
+// A command's reply, and where its sender stood just before and just after it. `finished` is the
+// take of an edit that had reached its OUT just before.
+pub data Outcome { before: Standing, finished: Take?, reply: Reply, after: Standing }
 
 pub fn open() -> Session {
   claim Suite.admit returned result.client
@@ -48,8 +51,34 @@ pub fn Session.standing(self) -> Standing {
   shared_state.read(SharedSuite, suite => suite.standing(@client))
 }
 
-// This is woken when control passes to the session's client.
-pub fn Session.control_passed(self) -> tasks.Notify { control_passed_to(@client) }
+pub fn Session.finished_edit(self) -> Take? {
+  claim Suite.finished_edit(client: @client) returned result
+  claim never uses shared_state.change
+
+  now = Clock.monotonic()
+  shared_state.read(SharedSuite, suite => suite.finished_edit(@client, now))
+}
+
+// This is woken when control passes to the session's client, and when its edit finishes.
+pub fn Session.notice_due(self) -> tasks.Notify { notice_due_to(@client) }
+
+// Wakes the controller's connection when its edit finishes, until it's canceled. The deck doesn't
+// wait for this, so if it's late, then only the notice is.
+pub fn run_edit_timer() {
+  claim never uses shared_state.change
+
+  loop {
+    (controller, end_time) =
+      shared_state.read(SharedSuite, suite => (suite.controller(), suite.deck.edit_end_time()))
+    now = Clock.monotonic()
+    var timeout = forever
+    if controller is some(client) and end_time is some(due) {
+      if now < due { timeout = due - now } else { notice_due_to(client).wake_all() }
+    }
+
+    if edit_started.wait(timeout) is :canceled { return }
+  }
+}
 
 fn disconnect(client: ClientId) {
   claim before Suite.handle(_, sender, sent, _) { sender == client and sent is :release }
@@ -67,8 +96,8 @@ fn carry_out(client: ClientId, command: Command) -> Outcome {
     claim if (old suite).standing(client) is not :in_control { suite.deck == (old suite).deck }
 
     // The change is one call of `handle`, at the present time, and nothing else.
-    claim before Suite.handle(found, _, _, now) {
-      identical(found, old suite) and last Clock.monotonic returned now and not Suite.handle called
+    claim before Suite.handle(found, _, _, time) {
+      identical(found, old suite) and last Clock.monotonic returned time and not Suite.handle called
     }
 
     claim any Suite.handle(left, _, _, _) returned reply {
@@ -77,14 +106,18 @@ fn carry_out(client: ClientId, command: Command) -> Outcome {
 
     claim result.before == (old suite).standing(client) and result.after == suite.standing(client)
 
+    now = Clock.monotonic()
     before = suite.standing(client)
-    reply = suite.handle(client, command, Clock.monotonic())
+    finished = suite.finished_edit(client, now)
+    reply = suite.handle(client, command, now)
     if before is :in_control and suite.controller() is some(next) and next != client {
-      tx.wake_all(control_passed_to(next))
+      tx.wake_all(notice_due_to(next))
     }
 
-    Outcome { before, reply, after: suite.standing(client) }
+    if before is :in_control and command is :operate(:make_edit(_)) { tx.wake_all(edit_started) }
+
+    Outcome { before, finished, reply, after: suite.standing(client) }
   })
 }
 
-fn control_passed_to(client: ClientId) -> tasks.Notify { control_passed.derive(Int(client)) }
+fn notice_due_to(client: ClientId) -> tasks.Notify { notice_due.derive(Int(client)) }

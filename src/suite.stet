@@ -79,6 +79,13 @@ pub fn Suite.standing(self, client: ClientId) -> Standing {
   if place == 0 { :in_control } else { :waiting(place) }
 }
 
+// Returns the take of the client's edit, from when it reaches OUT until the next operation.
+pub fn Suite.finished_edit(self, client: ClientId, now: MonotonicTime) -> Take? {
+  if @controller() != client { return none }
+  recording = try @deck.finished_edit(now)
+  Take { number: @log.next_number(), recording }
+}
+
 // Returns the log as clients see it. An edit's take is in it from the moment that the edit
 // finishes, though it isn't stored until the next operation.
 fn Suite.log_at(self, now: MonotonicTime) -> TakeLog {

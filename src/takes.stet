@@ -12,9 +12,11 @@ pub type TakeLog { pub readonly count: Int = 0, latest: Frozen<List<Recording>> 
 pub fn new() -> TakeLog { TakeLog {} }
 
 pub fn TakeLog.add(edit self, recording: Recording) {
-  @count = @count.checked_add(1) else out_of_numbers()
+  @count = @next_number()
   @latest = Frozen.of(@latest.last_items(takes_kept - 1) + [recording])
 }
+
+pub fn TakeLog.next_number(self) -> Int { @count.checked_add(1) else out_of_numbers() }
 
 // At a take for every frame, this is ten billion years away.
 pub fn out_of_numbers() -> never { panic("2^63 takes have been logged") }

@@ -6,6 +6,7 @@ import server/listener
 import ./protocol
 import ./session { Session }
 import ./suite { Standing }
+import ./takes { Take }
 
 const max_line_size = 256
 
@@ -69,7 +70,7 @@ pub fn handle_connection(edit connection: listener.Connection) {
     after Session.run returned _ { listener.Connection.read_line_or returned some(_) }
   }
 
-  // It sends only the suite's own reply, an error, or a notice of control that is true.
+  // It sends only the suite's own reply, an error, or a notice that is true.
   claim before protocol.reply_line(reply) {
     last Session.run returned outcome and reply == outcome.reply
   }
@@ -77,6 +78,7 @@ pub fn handle_connection(edit connection: listener.Connection) {
   claim before listener.Connection.send(_, bytes) {
     (last protocol.reply_line returned reply and bytes == reply.bytes)
       or (last protocol.error_line returned error and bytes == error.bytes)
+      or (last protocol.finished_line returned notice and bytes == notice.bytes)
       or (bytes == protocol.granted_line.bytes and was_found_in_control())
   }
 
@@ -114,6 +116,7 @@ pub fn handle_connection(edit connection: listener.Connection) {
   drop_if_peer_vanishes(connection.socket)
   client = session.open()
   var last_told: Standing = :not_in_line
+  var last_take_told = 0
   var has_sent_command = false
   var is_in_overlong_line = false
   loop {
@@ -129,6 +132,11 @@ pub fn handle_connection(edit connection: listener.Connection) {
       last_told = :in_control
     }
 
+    if untold(client.finished_edit(), last_take_told) is some(finished) {
+      connection.send(protocol.finished_line(finished))
+      last_take_told = finished.number
+    }
+
     // A long wait or a long recording needs no commands, and a stray key mustn't end either.
     is_in_line = last_told is not :not_in_line
     connection.idle_timeout = if is_in_line { forever } else { options.idle_timeout }
@@ -139,12 +147,13 @@ pub fn handle_connection(edit connection: listener.Connection) {
     connection.mark_idle()  // A shutdown doesn't wait for a connection that is between requests.
     received = connection.read_line_or(
       max_line_size,
-      client.control_passed(),
-      () => is_owed_notice(last_told, client.standing()),
+      client.notice_due(),
+      () => is_owed_notice(last_told, client.standing())
+        or untold(client.finished_edit(), last_take_told) is not none,
     ) catch :too_long {
       if not is_in_line { fail listener.EndReason.too_long }
 
-      // This drops only what has arrived. `skip_line` would wait for the rest, and delay `granted`.
+      // This drops only what has arrived. `skip_line` would wait for the rest, and delay a notice.
       connection.skip(connection.buffered().find_or_end('\n'))
       connection.flush()  // A read sends what's held back only if it has to wait, and it may never.
       is_in_overlong_line = true
@@ -168,9 +177,14 @@ pub fn handle_connection(edit connection: listener.Connection) {
 
     has_sent_command = true
 
-    // Control may have passed while the line was on its way, and then the notice goes first.
+    // If control passed or an edit finished while the line was on its way, the notice goes first.
     outcome = client.run(command)
     if is_owed_notice(last_told, outcome.before) { connection.send(protocol.granted_line) }
+    if untold(outcome.finished, last_take_told) is some(finished) {
+      connection.send(protocol.finished_line(finished))
+      last_take_told = finished.number
+    }
+
     connection.send(protocol.reply_line(outcome.reply))
     last_told = outcome.after
   }
@@ -205,6 +219,11 @@ spec fn was_found_in_control() -> Bool {
 
 fn is_owed_notice(last_told: Standing, standing: Standing) -> Bool {
   last_told is :waiting(_) and standing is :in_control
+}
+
+// The suite goes on reporting a finished edit until the next operation, but it's announced once.
+fn untold(finished: Take?, last_take_told: Int) -> Take? {
+  if finished is some(found) and found.number > last_take_told { found } else { none }
 }
 
 // The listener calls this whenever a connection ends, unless handle_connection returned normally.

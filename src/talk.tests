@@ -27,6 +27,7 @@ fn serve() -> Bool {
     _ => {},
     connection => handle_connection(edit connection),
     send_goodbye,
+    background: session.run_edit_timer,
   )
 }
 
@@ -136,6 +137,35 @@ test "editors queue, cue across minute boundaries and disconnect" {
     "refused waiting 1",
     "granted",
     "ok recording 01:01:01;01",
+  ]
+}
+
+// A scene in main.tests can't send two lines less than 100 ms apart, so the one there has only
+// what happens after this edit.
+test "an edit prerolls, records from IN, stops on OUT and tells its editor" {
+  editors = [
+    editor("ann", 1, [send(0, "request\nedit 01:01:00;02 01:01:02;00 60\n")]),
+    editor("bo", 2, [
+      send(100, "request\n"),
+      send(1890, "status\n"),
+      send(30, "status\n"),
+      send(1900, "status\n"),
+    ]),
+  ]
+  var heard_at = Map<Text, MonotonicTime>()
+  heard = run_editors(editors, (_, line) => {
+    heard_at[line] = Clock.monotonic()
+    []
+  })
+
+  (started, finished) = ("ok prerolling 01:00:58;00", "finished take 1 01:01:00;02 01:01:02;00 58")
+  expect heard["ann"] == ["ok in-control", started, finished]
+  expect 3937ms <= heard_at[finished] - heard_at[started] <= 3940ms
+  expect heard["bo"] == [
+    "ok waiting 1",
+    "ok prerolling 01:00:59;29 waiting 1",
+    "ok recording 01:01:00;02 waiting 1",
+    "ok recording 01:01:01;29 waiting 1",
   ]
 }
 
