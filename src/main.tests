@@ -625,6 +625,8 @@ table Action | line: Str {
   cue        | "cue 00:01:00;02 10"
   play       | "play"
   record     | "record"
+  long_edit  | "edit 00:01:00;02 01:01:00;02 10"
+  short_edit | "edit 00:00:59;29 00:01:00;02 1"
   stop       | "stop"
   typo       | "stpo"
   bad_cue    | "cue 00:01:00;00 10"
@@ -640,6 +642,9 @@ type Model {
   mode: Text = "stopped",
   start: Int = 0,
   rolling_since_ms: Int? = none,
+  take_start: Int? = none,
+  is_in_edit: Bool = false,
+  takes: List<Text> = [],
 }
 
 fn Model.position(self, now_ms: Int) -> Int {
@@ -647,7 +652,17 @@ fn Model.position(self, now_ms: Int) -> Int {
 }
 
 fn Model.display(self, now_ms: Int) -> Text {
-  "{@mode} {timecode.from_frame_count(@position(now_ms))}"
+  position = @position(now_ms)
+  mode = if @take_start is some(start) and position < start { "prerolling" } else { @mode[..] }
+  "{mode} {timecode.from_frame_count(position)}"
+}
+
+fn Model.end_take(edit self, end: Int) {
+  @is_in_edit = false
+  if @take_start.take() is some(start) and start < end {
+    points = "{timecode.from_frame_count(start)} {timecode.from_frame_count(end)}"
+    @takes.push("take {@takes.size + 1} {points} {end - start}")
+  }
 }
 
 fn Model.standing(self, editor: Editor) -> Text {
@@ -663,6 +678,7 @@ fn Model.park(edit self, mode: Str, position: Int) {
 
 fn Model.leave(edit self, editor: Editor, now_ms: Int) {
   if @line.first() == editor {
+    @end_take(@position(now_ms))
     @park("stopped", @position(now_ms))
     @owed_notice = @line.get(1)
   }
@@ -672,6 +688,10 @@ fn Model.leave(edit self, editor: Editor, now_ms: Int) {
 
 // Takes an action, and returns the reply.
 fn Model.act(edit self, editor: Editor, action: Action, now_ms: Int) -> Text {
+  if @line.first() == editor and action is :cue | :play | :stop | :long_edit | :short_edit {
+    @end_take(@position(now_ms))
+  }
+
   match action {
     :request => if not @line.has(editor) { @line.push(editor) }
     :release | :hang_up => @leave(editor, now_ms)
@@ -680,7 +700,22 @@ fn Model.act(edit self, editor: Editor, action: Action, now_ms: Int) -> Text {
     _ if @line.first() != editor => return "refused {@standing(editor)}\n"
     :cue => @park("cued", 1790)
     :stop => @park("stopped", @position(now_ms))
+    :record if @is_in_edit => return "error edit in progress\n"
+    :long_edit => {
+      @park("recording", 1790)
+      @rolling_since_ms = now_ms
+      @take_start = 1800
+      @is_in_edit = true
+    }
+    :short_edit => {
+      // This is over in two frames, while the test is still listening to its reply.
+      @park("stopped", 1800)
+      @take_start = 1799
+      @end_take(1800)
+      return "ok prerolling 00:00:59;28\nfinished {@takes[@takes.size - 1]}\n"
+    }
     :play | :record => {
+      if action is :record { @take_start = @take_start else @position(now_ms) }
       @mode = if action is :play { "playing" } else { "recording" }
       @rolling_since_ms = @rolling_since_ms else now_ms
     }
@@ -722,7 +757,11 @@ test "every line that the server sends agrees with a plain model" (actions: Acti
         status = "ok {model.display(wait_for_mid_frame(model))} {model.standing(other)}\n"
         expect send(other.name, "status\n") == status
       }
+
+      expect send(editor.name, "takes\n") == "ok takes {model.takes.size}\n"
     }
+
+    for index, logged in model.takes { expect send("cy", "take {index + 1}\n") == "ok {logged}\n" }
   })
 }
 

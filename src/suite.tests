@@ -1,3 +1,6 @@
+import ./deck { Edit, Mode, Recording }
+import ./timecode { Timecode }
+
 type Editor = ann | bo | cy | di  // With only four, random steps often meet.
 
 // The model hands out numbered tickets, as a shop does, and serves the lowest.
@@ -63,5 +66,129 @@ test "no later client is taken for the controller" {
   for _ in 0..100_000 {
     stranger = suite.admit()
     expect suite.standing(stranger) == :not_in_line
+  }
+}
+
+// This deck moves a frame at a time, and decides at each one whether to punch in or out.
+type SteppedDeck {
+  mode: Mode = :stopped,
+  position: Timecode = timecode.midnight,
+  // When the tape started to roll, and how many frames it has moved since.
+  roll: (MonotonicTime, Int)? = none,
+  preroll_left: Int = 0,
+  out_point: Timecode? = none,
+  recorded: List<Timecode> = [],
+  log: List<Recording> = [],
+  has_finished_edit: Bool = false,
+}
+
+fn SteppedDeck.catch_up(edit self, now: MonotonicTime) {
+  while @roll is some((since, moved)) and (now - since) * 30_000 >= 1001s * (moved + 1) {
+    @roll = (since, moved + 1)
+    if @mode is :recording { @recorded.push(@position) }
+    @position = @position.plus(1)
+    if @mode is :prerolling {
+      @preroll_left -= 1
+      if @preroll_left == 0 { @mode = :recording }
+    } else if @position == @out_point {
+      @operate(:stop, now)
+      @has_finished_edit = true
+    }
+  }
+}
+
+fn SteppedDeck.operate(edit self, operation: Operation, now: MonotonicTime) {
+  if operation is not :record and @recorded.first() is some(start) {
+    @log.push(Recording { start, frames: @recorded.size })
+    @recorded.clear()
+  }
+
+  @out_point = none
+  @has_finished_edit = false
+  match operation {
+    :stop => {
+      @mode = :stopped
+      @roll = none
+    }
+    :cue(point, preroll) => {
+      @mode = :cued
+      @position = point.minus(preroll)
+      @roll = none
+    }
+    :play | :record => {
+      @mode = if operation is :play { :playing } else { :recording }
+      @roll = @roll else (now, 0)
+    }
+    :make_edit(plan) => {
+      @mode = if plan.preroll == 0 { :recording } else { :prerolling }
+      @position = plan.in_point.minus(plan.preroll)
+      @roll = (now, 0)
+      @preroll_left = plan.preroll
+      @out_point = plan.in_point.plus(plan.length)
+    }
+  }
+}
+
+// The edits and the pauses are of much the same length, so a step lands in any part of an edit.
+type FewFrames = Int where 0 <= it <= 4
+
+type Move =
+  | play
+  | stop
+  | record
+  | cue(Timecode)
+  | make_edit(Timecode, FewFrames, FewFrames)
+  | hand_over
+  | look
+
+fn operation_of(move: Move) -> Operation? {
+  match move {
+    :play => :play
+    :stop | :hand_over => :stop
+    :record => :record
+    :cue(point) => :cue(point, 2)
+    :make_edit(in_point, extra, preroll) =>
+      :make_edit(Edit { in_point, length: 1 + extra, preroll })
+    :look => none
+  }
+}
+
+test "the deck and the log agree with a deck that moves a frame at a time" (
+  steps: List<(Move, u8)>,
+) {
+  var suite = Suite {}, model = SteppedDeck {}, now = MonotonicTime.distant_past()
+  var controller = suite.admit(), other = suite.admit()
+  _ = suite.handle(controller, :request, now)
+  for (move, pause_ms) in steps {
+    now += Duration.from_ms(pause_ms)
+    model.catch_up(now)
+    expect suite.finished_edit(other, now) is none
+    expect suite.finished_edit(controller, now)
+      == if model.has_finished_edit {
+        Take { number: model.log.size, recording: model.log[model.log.size - 1] }
+      } else {
+        none
+      }
+
+    if move is :record and model.out_point is not none {
+      expect suite.handle(controller, :operate(:record), now) == :edit_in_progress
+    } else if operation_of(move) is some(operation) {
+      model.operate(operation, now)
+      if move is :hand_over {
+        _ = suite.handle(other, :request, now)
+        _ = suite.handle(controller, :release, now)
+        swap(edit controller, edit other)
+      } else {
+        expect suite.handle(controller, :operate(operation), now) is :done(_)
+      }
+    }
+
+    expect suite.deck.display(now) == Display { mode: model.mode, position: model.position }
+    expect suite.handle(other, :count_takes, now) == :take_count(model.log.size)
+    expect suite.handle(other, :show_take(model.log.size + 1), now) == :no_such_take
+    for index, recording in model.log {
+      number = index + 1
+      expect suite.handle(other, :show_take(number), now) == :found_take(Take { number, recording })
+    }
   }
 }
