@@ -19,7 +19,7 @@ fn Roster.has(self, client: ClientId) -> Bool { @clients.has(client) }
 with fake_net, SharedSuite = suite.new(), Obeyed = Roster {}
 
 // The server has room for just the three editors.
-fn serve() -> Bool {
+fn serve(has_timer: Bool) -> Bool {
   listener.serve(
     "127.0.0.1",
     port,
@@ -27,7 +27,7 @@ fn serve() -> Bool {
     _ => {},
     connection => handle_connection(edit connection),
     send_goodbye,
-    background: session.run_edit_timer,
+    background: () => if has_timer { session.run_edit_timer() },
   )
 }
 
@@ -70,21 +70,28 @@ fn run_editors(
   editors: [Client],
   answer: fn(Str, Str) -> List<Step>,
   duration: Duration = 30s,
+  has_timer: Bool = true,
 ) -> Map<Text, List<Text>> {
   var heard = Map<Text, List<Text>>()
   outcome = always(
     is_deck_as_its_controller_left_it,
-    () => with_peers(duration, [], editors, (event, received) => {
-      var steps = List<Step>()
-      while test_peers.read_line(edit received) is some(line) {
-        text = line.utf8_lossy()
-        heard.get_or_insert(event.peer, []).push(text)
-        if is_obeyed(text) { Obeyed.add(id_of(event.peer)) }
-        steps.append(answer(event.peer, text))
-      }
+    () => with_peers(
+      duration,
+      [],
+      editors,
+      (event, received) => {
+        var steps = List<Step>()
+        while test_peers.read_line(edit received) is some(line) {
+          text = line.utf8_lossy()
+          heard.get_or_insert(event.peer, []).push(text)
+          if is_obeyed(text) { Obeyed.add(id_of(event.peer)) }
+          steps.append(answer(event.peer, text))
+        }
 
-      steps
-    }, serve),
+        steps
+      },
+      () => serve(has_timer),
+    ),
   )
   expect outcome.unfinished_steps.is_empty()
   heard
@@ -252,6 +259,56 @@ test "editors that slip at once keep their control and their places" {
   ]
   expect heard["bo"] == ["ok waiting 1", "error line too long", "granted", "ok playing 01:00:00;00"]
   expect heard["cy"] == ["ok waiting 2", "error line too long", "ok waiting 1"]
+}
+
+// Without its timer, the server first notices that the edit is over when Ann's command arrives.
+test "a late server still stops on OUT, and says so before its next reply" {
+  (command, reply) = each(
+    ("status", "ok stopped 00:00:11;00 in-control"),
+    ("takes", "ok takes 1"),
+    ("stop", "ok stopped 00:00:11;00"),
+    ("release", "ok not-in-line"),
+    ("edit 00:00:10;00 00:00:11;00 9000", "ok prerolling 23:55:09;22"),
+  )
+  editors = [
+    editor("ann", 1, [
+      send(0, "request\nedit 00:00:10;00 00:00:11;00 30\n"),
+      send(10_000, "{command}\ntakes\n"),
+    ]),
+    editor("bo", 2, [send(5000, "take 1\n"), send(10_000, "take 1\n")]),
+  ]
+  heard = run_editors(editors, (_, _) => [], has_timer: false)
+  logged = "take 1 00:00:10;00 00:00:11;00 30"
+  expect heard["ann"]
+    == ["ok in-control", "ok prerolling 00:00:09;00", "finished {logged}", reply, "ok takes 1"]
+  expect heard["bo"] == ["ok {logged}", "ok {logged}"]
+}
+
+// The edit takes 2,002 ms, and all three editors act within a millisecond or two of its end.
+test "an edit whose end races a release is either finished or cut short, and logged once" {
+  at_ms = each(2000..=2003)
+  editors = [
+    editor("ann", 1, [
+      send(0, "request\nedit 00:00:10;00 00:00:11;00 30\n"),
+      send(at_ms, "release\n"),
+    ]),
+    editor("bo", 2, [send(at_ms, "take 1\n"), send(5000, "take 1\ntakes\nstatus\n")]),
+    editor("cy", 3, [send(500, "request\n"), send(at_ms - 500, "stop\n")]),
+  ]
+  heard = simulate(only: [], () => {
+    sim.set_max_delay(2ms)  // This keeps the release within a frame of the end.
+    run_editors(editors, (_, _) => [])
+  })
+
+  is_finished = heard["ann"].size == 4
+  (end, frames) = if is_finished { ("00:00:11;00", 30) } else { ("00:00:10;29", 29) }
+  logged = "take 1 00:00:10;00 {end} {frames}"
+  notices: List<Text> = if is_finished { ["finished {logged}"] } else { [] }
+  expect heard["ann"][2..] == notices + ["ok not-in-line"]
+  expect heard["bo"][0] == "error no such take" or heard["bo"][0] == "ok {logged}"
+  expect heard["bo"][1..] == ["ok {logged}", "ok takes 1", "ok stopped {end} not-in-line"]
+  expect heard["cy"] == ["ok waiting 1", "refused waiting 1", "granted"]
+    or heard["cy"] == ["ok waiting 1", "granted", "ok stopped {end}"]
 }
 
 // A terminal may send each key as it's pressed.

@@ -1,0 +1,106 @@
+#!/usr/bin/env python3
+"""Makes edits on the built server, by the real clock, while it's stalled, busy or short of memory."""
+import os
+import signal
+import socket
+import tempfile
+import threading
+import time
+
+from editors import Editor, running_server
+
+ASKERS = 20
+
+os.environ["STET_MEMORY"] = "32M"
+
+
+def controller():
+    ann = Editor()
+    ann.send("request")
+    ann.expect("ok in-control")
+    return ann
+
+
+def stalled_server_records_just_the_edit(server):
+    ann = controller()
+    ann.send("edit 01:01:00;02 01:01:00;17 15")
+    ann.expect("ok prerolling 01:00:59;15")
+
+    # The server sleeps through both points, and finds a command waiting when it wakes.
+    server.send_signal(signal.SIGSTOP)
+    time.sleep(1.5)
+    ann.send("stop")
+    server.send_signal(signal.SIGCONT)
+    ann.expect("finished take 1 01:01:00;02 01:01:00;17 15")
+    ann.expect("ok stopped 01:01:00;17")
+
+
+def largest_edit_leaves_the_timer_working(_server):
+    ann = controller()
+    ann.send("edit 00:00:00;00 12:00:00;00 9223372036854775807")
+    ann.expect("ok prerolling 01:37:44;01")
+    time.sleep(0.1)
+    ann.send("edit 23:59:59;28 00:00:00;03 0")
+    ann.expect("ok recording 23:59:59;28")
+    ann.expect("finished take 1 23:59:59;28 00:00:00;03 5")
+
+
+def notice_comes_while_a_line_pours_in(_server):
+    ann = controller()
+    is_over = threading.Event()
+
+    def paste():
+        ann.send("edit 00:00:01;00 00:00:01;15 0")
+        while not is_over.is_set():
+            ann.socket.sendall(b"x" * (1 << 20))
+
+    paster = threading.Thread(target=paste)
+    paster.start()
+    try:
+        ann.expect("ok recording 00:00:01;00")
+        ann.expect("finished take 1 00:00:01;00 00:00:01;15 15")
+    finally:
+        is_over.set()
+        paster.join()
+
+
+# This takes 35 seconds, since no take is shorter than a frame.
+def full_log_outlasts_a_flood_of_questions(_server):
+    ann = controller()
+
+    def make_take(number):
+        ann.send("edit 00:00:01;00 00:00:01;01 0")
+        ann.expect("ok recording 00:00:01;00")
+        ann.expect(f"finished take {number} 00:00:01;00 00:00:01;01 1")
+
+    for number in range(1, 1001):
+        make_take(number)
+
+    # These read none of their replies.
+    askers = [Editor() for _ in range(ASKERS)]
+    for asker in askers:
+        asker.socket.setsockopt(socket.SOL_SOCKET, socket.SO_RCVBUF, 2048)
+        asker.socket.setblocking(False)
+        asker.socket.send(b"takes\ntake 500\n" * 25_000)
+    for number in range(1001, 1011):
+        make_take(number)
+
+    ann.send("takes\ntake 10\ntake 11")
+    ann.expect("ok takes 1010")
+    ann.expect("error no such take")
+    ann.expect("ok take 11 00:00:01;00 00:00:01;01 1")
+
+
+for check in [
+    stalled_server_records_just_the_edit,
+    largest_edit_leaves_the_timer_working,
+    notice_comes_while_a_line_pours_in,
+    full_log_outlasts_a_flood_of_questions,
+]:
+    with tempfile.TemporaryFile("w+") as log:
+        with running_server(log) as server:
+            check(server)
+
+        log.seek(0)
+        stops = [line for line in log if line.startswith("task stopped")]
+        assert not stops, f"in {check.__name__}, {stops[0]}"
