@@ -63,6 +63,8 @@ pub fn Deck.display(self, now: MonotonicTime) -> Display {
 
 // An edit is in progress from the start of its preroll until the tape reaches OUT.
 pub fn Deck.is_in_edit(self, now: MonotonicTime) -> Bool {
+  claim result == (self is :editing(plan, since) and not has_reached_out(plan, since, now))
+
   self is :editing(_, _) and @display(now).mode is not :stopped
 }
 
@@ -76,8 +78,10 @@ pub fn Deck.after(self, operation: Operation, now: MonotonicTime) -> Deck {
     :play => result is :playing(roll) and carries_on(self, roll, now)
     :make_edit(plan) => result == :editing(plan, now)
     :stop => result == :stopped(@display(now).position)
-    :record if @is_in_edit(now) => result == self
-    :record => result is :recording(roll, _) and carries_on(self, roll, now)
+    :record if self is :recording(_, _) or @is_in_edit(now) => result == self
+    :record => result is :recording(roll, lead_in)
+      and carries_on(self, roll, now)
+      and lead_in == frames_gone_by(roll.since, now)
   }
 
   // Only a cue or an edit makes the tape jump.
@@ -100,12 +104,35 @@ pub fn Deck.after(self, operation: Operation, now: MonotonicTime) -> Deck {
 
 // Returns what the deck has recorded since its last break, if that's a frame or more.
 pub fn Deck.recorded(self, now: MonotonicTime) -> Recording? {
+  claim (result?.frames else 0) == frames_recorded(self, now)
+
+  // It runs from where the deck was when it began to record, up to where the deck is now.
+  claim if result is some(recording) {
+    recording.end() == @display(now).position and match self {
+      :recording(roll, lead_in) =>
+        stepped_back(label_of(recording.start), lead_in) == label_of(roll.start)
+      :editing(plan, _) => recording.start == plan.in_point
+      :stopped(_) | :cued(_) | :playing(_) => false
+    }
+  }
+
+  // Whenever anyone looks, an edit has recorded nothing outside its points.
+  claim if self is :editing(plan, _) and result is some(recording) {
+    recording.start == plan.in_point and recording.frames <= plan.length
+  }
+
   (start, frames) = match self {
     :stopped(_) | :cued(_) | :playing(_) => return none
-    :recording(roll, lead_in) =>
-      (roll.start.plus(lead_in), frames_between(roll.since, now) - lead_in)
-    :editing(plan, since) =>
-      (plan.in_point, min(frames_between(since, now) - plan.preroll, plan.length))
+    :recording(roll, lead_in) => {
+      gone_by = frames_between(roll.since, now)
+      proof timecode.forward_twice(roll.start, lead_in, gone_by)
+      (roll.start.plus(lead_in), gone_by - lead_in)
+    }
+    :editing(plan, since) => {
+      gone_by = frames_between(since, now)
+      proof timecode.back_then_forward(plan.in_point, plan.preroll, gone_by)
+      (plan.in_point, min(gone_by - plan.preroll, plan.length))
+    }
   }
 
   if frames < 1 { none } else { Recording { start, frames } }
@@ -113,11 +140,24 @@ pub fn Deck.recorded(self, now: MonotonicTime) -> Recording? {
 
 // Returns what an edit recorded, if the deck has stopped by itself on its OUT, and is still there.
 pub fn Deck.finished_edit(self, now: MonotonicTime) -> Recording? {
+  claim if self is :editing(plan, since) and has_reached_out(plan, since, now) {
+    result == Recording { start: plan.in_point, frames: plan.length }
+  } else {
+    result is none
+  }
+
   if self is :editing(_, _) and not @is_in_edit(now) { @recorded(now) } else { none }
 }
 
 // Returns when the deck's edit reaches OUT, unless its preroll is too long for any clock.
 pub fn Deck.edit_end_time(self) -> MonotonicTime? {
+  claim never panics
+  claim every now: MonotonicTime {
+    if self is :editing(plan, since) and now < MonotonicTime.distant_future() {
+      has_reached_out(plan, since, now) == (result is some(end_time) and now >= end_time)
+    }
+  }
+
   :editing(plan, since) = self else return none
   frames = i128(plan.preroll) + plan.length
   micros = try Int.of((frames * micros_per_cycle + frames_per_cycle - 1) / frames_per_cycle)
@@ -126,6 +166,13 @@ pub fn Deck.edit_end_time(self) -> MonotonicTime? {
 
 // Returns the recording that an operation would leave behind. Only `record` can carry one on.
 pub fn Deck.recording_ended_by(self, operation: Operation, now: MonotonicTime) -> Recording? {
+  // What has been recorded is either left behind whole or still on the deck, and never both.
+  claim if result is none {
+    @after(operation, now).recorded(now) == @recorded(now)
+  } else {
+    result == @recorded(now) and @after(operation, now).recorded(now) is none
+  }
+
   if operation is :record and @display(now).mode is :recording { none } else { @recorded(now) }
 }
 
@@ -143,6 +190,9 @@ fn Edit.parking_point(self) -> Timecode { @in_point.minus(@preroll) }
 
 // The mode goes by the frames that have gone by. A preroll of a day or more passes IN on its way.
 fn Edit.display(self, gone_by: Frames) -> Display {
+  claim shows_edit(result, self, gone_by)
+
+  proof timecode.back_then_forward(@in_point, @preroll, gone_by)
   if gone_by - @preroll >= @length {
     return Display { mode: :stopped, position: @in_point.plus(@length) }
   }
@@ -174,6 +224,10 @@ spec fn has_rolled_to(roll: Roll, position: Timecode, now: MonotonicTime) -> Boo
   stepped_back(label_of(position), frames_gone_by(roll.since, now)) == label_of(roll.start)
 }
 
+spec fn has_reached_out(plan: Edit, since: MonotonicTime, now: MonotonicTime) -> Bool {
+  frames_gone_by(since, now) >= plan.preroll + plan.length
+}
+
 // An edit prerolls until it's at IN, records from there, and stays on OUT.
 spec fn shows_edit(display: Display, plan: Edit, gone_by: Int) -> Bool {
   past_in = gone_by - plan.preroll
@@ -188,13 +242,21 @@ spec fn shows_edit(display: Display, plan: Edit, gone_by: Int) -> Bool {
   }
 }
 
+spec fn frames_recorded(deck: Deck, now: MonotonicTime) -> Int {
+  match deck {
+    :stopped(_) | :cued(_) | :playing(_) => 0
+    :recording(roll, lead_in) => max(frames_gone_by(roll.since, now) - lead_in, 0)
+    :editing(plan, since) if has_reached_out(plan, since, now) => plan.length
+    :editing(plan, since) => max(frames_gone_by(since, now) - plan.preroll, 0)
+  }
+}
+
 // A tape at rest starts now from where it is, and one that's moving isn't disturbed.
 spec fn carries_on(deck: Deck, roll: Roll, now: MonotonicTime) -> Bool {
   match deck {
     :stopped(position) | :cued(position) => roll.start == position and roll.since == now
     :playing(earlier) | :recording(earlier, _) => roll == earlier
-    :editing(plan, since) if frames_gone_by(since, now) < plan.preroll + plan.length => roll.since
-        == since
+    :editing(plan, since) if not has_reached_out(plan, since, now) => roll.since == since
       and label_of(roll.start) == stepped_back(label_of(plan.in_point), plan.preroll)
     :editing(plan, _) => roll.since == now
       and stepped_back(label_of(roll.start), plan.length) == label_of(plan.in_point)

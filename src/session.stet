@@ -53,6 +53,7 @@ pub fn Session.standing(self) -> Standing {
 
 pub fn Session.finished_edit(self) -> Take? {
   claim Suite.finished_edit(client: @client) returned result
+  claim before Suite.finished_edit(_, _, time) { last Clock.monotonic returned time }
   claim never uses shared_state.change
 
   now = Clock.monotonic()
@@ -105,6 +106,8 @@ fn carry_out(client: ClientId, command: Command) -> Outcome {
     }
 
     claim result.before == (old suite).standing(client) and result.after == suite.standing(client)
+    claim last Clock.monotonic returned time
+      and result.finished == (old suite).finished_edit(client, time)
 
     now = Clock.monotonic()
     before = suite.standing(client)

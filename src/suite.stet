@@ -1,8 +1,8 @@
 // The edit suite: the deck, the line of clients that have asked for control of it, the log of what
 // they have recorded, and their rules.
 import shared_state { SharedState }
-import ./deck { Deck, Display, Operation }
-import ./takes { Take, TakeLog }
+import ./deck { Deck, Display, Operation, Recording }
+import ./takes { Take, TakeLog, keeps_takes }
 import ./timecode { label_of, stepped_back }
 
 pub type ClientId = distinct Int
@@ -81,6 +81,12 @@ pub fn Suite.standing(self, client: ClientId) -> Standing {
 
 // Returns the take of the client's edit, from when it reaches OUT until the next operation.
 pub fn Suite.finished_edit(self, client: ClientId, now: MonotonicTime) -> Take? {
+  claim never panics except [takes.out_of_numbers]
+
+  // Only the controller is told, and it's told what anyone who asks for that take will be.
+  claim result?.recording == if @line.first() == client { @deck.finished_edit(now) } else { none }
+  claim if result is some(finished) { @log_at(now).get(finished.number) == finished }
+
   if @controller() != client { return none }
   recording = try @deck.finished_edit(now)
   Take { number: @log.next_number(), recording }
@@ -89,9 +95,16 @@ pub fn Suite.finished_edit(self, client: ClientId, now: MonotonicTime) -> Take? 
 // Returns the log as clients see it. An edit's take is in it from the moment that the edit
 // finishes, though it isn't stored until the next operation.
 fn Suite.log_at(self, now: MonotonicTime) -> TakeLog {
+  claim has_gained(@log, result, @deck.finished_edit(now))
+
   var log = @log
   if @deck.finished_edit(now) is some(recording) { log.add(recording) }
   log
+}
+
+pub proof fn time_changes_no_take(suite: Suite, now: MonotonicTime, later: MonotonicTime) {
+  require now <= later, suite.log.count < Int.max_value()
+  claim keeps_takes(suite.log_at(now), suite.log_at(later))
 }
 
 // Carries out a client's command. This is the only way to change the deck, the line or the log, and
@@ -100,8 +113,8 @@ pub fn Suite.handle(edit self, client: ClientId, command: Command, now: Monotoni
   spec had_control = (old @line).first() == client
   claim never panics except [takes.out_of_numbers]
 
-  // Nothing from a client that isn't in control changes the deck.
-  claim if not had_control { @deck == old @deck }
+  // Nothing from a client that isn't in control changes the deck or the log.
+  claim if not had_control { @deck == old @deck and @log == old @log }
 
   // An operation is carried out for the controller, except `record` during an edit. Anyone else is
   // refused and told their place.
@@ -144,8 +157,31 @@ pub fn Suite.handle(edit self, client: ClientId, command: Command, now: Monotoni
   // A status is true of the deck and of its sender.
   claim if command is :status { result == :status(@deck.display(now), @standing(client)) }
 
-  // Not even the controller changes the deck by asking about it, or by asking for it again.
-  claim if command is :request | :status | :count_takes | :show_take(_) { @deck == old @deck }
+  // So are the answers about takes.
+  claim if command is :count_takes { result == :take_count(@log_at(now).count) }
+  claim if command is :show_take(asked) {
+    if asked is some(number) and @log_at(now).get(number) is some(found) {
+      result == :found_take(found)
+    } else {
+      result is :no_such_take
+    }
+  }
+
+  // Not even the controller changes the deck or the log by asking, or by asking for control again.
+  claim if command is :request | :status | :count_takes | :show_take(_) {
+    @deck == old @deck and @log == old @log
+  }
+
+  // Whatever the command, what the deck had recorded is either still on it, or is the next take.
+  spec recorded = (old @deck).recorded(now)
+  claim if @deck.recorded(now) == recorded {
+    @log == old @log
+  } else {
+    @deck.recorded(now) is none and has_gained(old @log, @log, recorded)
+  }
+
+  // No command changes a take that a client could have seen.
+  claim keeps_takes((old self).log_at(now), @log_at(now))
 
   has_control = @controller() == client
   match command {
@@ -179,4 +215,12 @@ fn operate(edit deck: Deck, edit log: TakeLog, operation: Operation, now: Monoto
 spec fn without(line: [ClientId], client: ClientId) -> [ClientId] {
   place = line.find(client) else return line
   line[..place] + line[place + 1..]
+}
+
+// The later log is the earlier one, with the recording as its next take if there is one.
+spec fn has_gained(earlier: TakeLog, later: TakeLog, recorded: Recording?) -> Bool {
+  recording = recorded else return later == earlier
+  later.count == earlier.count + 1
+    and later.get(later.count)?.recording == recording
+    and keeps_takes(earlier, later)
 }

@@ -82,6 +82,16 @@ pub fn handle_connection(edit connection: listener.Connection) {
       or (bytes == protocol.granted_line.bytes and was_found_in_control())
   }
 
+  claim before protocol.finished_line(announced) {
+    (last Session.finished_edit returned some(found) and announced == found)
+      or (last Session.run returned outcome and outcome.finished == announced)
+  }
+
+  // No take is announced twice.
+  claim before protocol.finished_line(announced) {
+    protocol.finished_line(announced) never returned _
+  }
+
   // It hangs up over a typo only on a client that has never sent a valid command.
   claim if succeeds { protocol.parse_command never returned _ }
 
@@ -124,6 +134,7 @@ pub fn handle_connection(edit connection: listener.Connection) {
     invariant has_sent_command == (Session.run called)
     invariant has_sent_command == (protocol.parse_command returned _)
     invariant has_sent_command or protocol.parse_command never failed :unknown_command
+    invariant every protocol.finished_line(told) returned _ { told.number <= last_take_told }
     invariant is_in_overlong_line
       or after listener.Connection.read_line_or failed _ { protocol.error_line(:too_long) called }
 

@@ -92,8 +92,20 @@ pub fn Timecode.plus(self, distance: Frames) -> Timecode {
   from_frame_count((@frame_count() + distance % frames_per_day) % frames_per_day)
 }
 
+pub proof fn back_then_forward(point: Timecode, back: Frames, forward: Frames) {
+  claim point.minus(back).plus(forward)
+    == if forward < back { point.minus(back - forward) } else { point.plus(forward - back) }
+}
+
+pub proof fn forward_twice(point: Timecode, first: Frames, total: Frames) {
+  claim if first <= total { point.plus(first).plus(total - first) == point.plus(total) }
+}
+
 // Returns how far forward `later` is, through midnight if need be.
 pub fn Timecode.frames_until(self, later: Timecode) -> FrameCount {
+  claim @plus(result) == later
+
+  proof frame_count_round_trips(later)
   (later.frame_count() - @frame_count()).floor_mod(frames_per_day)
 }
 
