@@ -22,6 +22,12 @@ with running_server():
     editors[-1].send("record")
     editors[-1].expect(f"refused waiting {EDITORS - 1}")
 
+    editors[0].send("edit 00:00:59;29 00:01:00;02 1")
+    editors[0].expect("ok prerolling 00:00:59;28")
+    editors[0].expect("finished take 1 00:00:59;29 00:01:00;02 1")
+    editors[-1].send("take 1")
+    editors[-1].expect("ok take 1 00:00:59;29 00:01:00;02 1")
+
     # The first half take their turns.
     half = EDITORS // 2
     for place in range(half):
