@@ -1,13 +1,13 @@
 # Shared deck control server
 
-A TCP server where editors queue, first come, first served, for control of one simulated tape deck. The deck counts 29.97 frame-per-second drop-frame timecode, and parks a preroll before a cue point, exactly, across minute boundaries.
+A TCP server where editors queue, first come, first served, for control of one simulated tape deck. The deck counts 29.97 frame-per-second drop-frame timecode, and parks a preroll before a cue point, exactly, across minute boundaries. It can also make an edit, punching in and out on exact frames, and it keeps a log of what was recorded.
 
 ## Running it
 
     stet build
     tmp/main --listen 127.0.0.1:9000
 
-Connect with any line-based client, such as `nc 127.0.0.1 9000`. There's no sign-in, so anyone who can reach the address can join the line. Nothing is saved: the deck starts stopped at 00:00:00;00.
+Connect with any line-based client, such as `nc 127.0.0.1 9000`. There's no sign-in, so anyone who can reach the address can join the line. Nothing is saved: the deck starts stopped at 00:00:00;00, with no takes.
 
 The server admits one client for each 512 KB of its memory limit, up to 10,000, so that a flood from some can't starve the rest. The limit is `STET_MEMORY`, as in `STET_MEMORY=256M`, or else the container's or the machine's memory.
 
@@ -21,6 +21,20 @@ Here are two editors, with what each sends and what it gets back:
     bo>                         granted
     bo>  status                 ok stopped 01:00:59;25 in-control
 
+Here is an edit, from start to end. The deck rolls for 60 frames, records 58, and stops by itself:
+
+    ann> request                            ok in-control
+    ann> edit 01:01:00;02 01:01:02;00 60    ok prerolling 01:00:58;00
+         (a second later)
+    bo>  status                             ok prerolling 01:00:59;00 not-in-line
+         (two seconds later)
+    bo>  status                             ok recording 01:01:01;02 not-in-line
+         (a second later)
+    ann>                                    finished take 1 01:01:00;02 01:01:02;00 58
+    ann> status                             ok stopped 01:01:02;00 in-control
+    bo>  takes                              ok takes 1
+    bo>  take 1                             ok take 1 01:01:00;02 01:01:02;00 58
+
 ## The protocol
 
 Each command is one line, in lower case, and gets one line in reply.
@@ -30,18 +44,29 @@ Each command is one line, in lower case, and gets one line in reply.
 | `request` | anyone | Joins the back of the line. Asking again keeps your place | `ok STANDING` |
 | `release` | anyone | Leaves the line, as a disconnect does. If you were in control, the deck stops and control passes on | `ok not-in-line` |
 | `status` | anyone | Changes nothing | `ok MODE TIMECODE STANDING` |
+| `takes` | anyone | Counts the takes logged since the server started | `ok takes N` |
+| `take N` | anyone | Looks up one of the latest 1,000 takes | `ok take N START END FRAMES`, or `error no such take` |
 | `cue TIMECODE PREROLL` | the controller | Parks the deck PREROLL frames before TIMECODE | `ok cued TIMECODE` |
 | `play` | the controller | Rolls the tape | `ok playing TIMECODE` |
-| `record` | the controller | Rolls the tape, recording | `ok recording TIMECODE` |
+| `record` | the controller | Rolls the tape, recording | `ok recording TIMECODE`, or `error edit in progress` |
+| `edit IN OUT PREROLL` | the controller | Parks the deck as `cue IN PREROLL` would, rolls at once, and records from IN up to OUT | `ok MODE TIMECODE` |
 | `stop` | the controller | Stops the tape where it is | `ok stopped TIMECODE` |
 
-- TIMECODE is `HH:MM:SS;FF`. In a reply, it's where the deck is.
+- TIMECODE is `HH:MM:SS;FF`, and so are IN, OUT, START and END. In a reply, TIMECODE is where the deck is.
 - STANDING is `in-control`, `waiting N` or `not-in-line`. The client that is `waiting 1` is next.
-- MODE is `stopped`, `cued`, `playing` or `recording`.
+- MODE is `stopped`, `cued`, `playing`, `prerolling` or `recording`.
 - Anyone else who sends one of the controller's commands gets `refused STANDING`.
 - A line that isn't a valid command, such as a cue to a skipped label, gets `error` and the reason. After `error unknown command`, a client that has yet to send a valid command is disconnected.
 - A line may have 256 bytes, not counting its LF or CR LF. From a client that's in line, a longer one is thrown away whole, and gets `error line too long` when it ends. Any other client is disconnected at once.
-- The server sends two lines without being asked: `granted`, when control passes to a waiting client, even one that's partway through a line, and `bye` with a reason, when it ends a connection because it's full or shutting down, or a client that isn't in line was idle or sent too long a line. A connection can also end with no `bye`.
+- The server sends three lines without being asked. `granted` comes when control passes to a waiting client, and `finished` when the controller's edit reaches OUT, even if that client is partway through a line. `bye` comes with a reason, when the server ends a connection because it's full or shutting down, or a client that isn't in line was idle or sent too long a line. A connection can also end with no `bye`.
+
+## Edits and takes
+
+An edit is `prerolling` until PREROLL frames have gone by, and then `recording`. It runs forward, through midnight if need be, for one frame to 12 hours (1,294,704 frames). OUT is the first frame that isn't recorded, and the deck stops on it. The editor keeps control, and is sent `finished take N IN OUT FRAMES`, before the reply to any command that's carried out after that.
+
+The controller's `stop`, `cue`, `play`, next `edit`, release or disconnect cuts an edit short, and has its usual effect. No `finished` is sent. Its `record` during an edit, preroll included, is an error and changes nothing.
+
+A take is one unbroken recording, made by `edit` or by `record`. It's logged when it ends, however it ends, unless no whole frame was recorded. A second `record` carries a take on, and an `edit` ends it. Takes are numbered from 1, across all editors. START is the first frame recorded, END is the frame after the last, and FRAMES is the true count, even over 24 hours.
 
 ## When an editor's machine vanishes
 
@@ -53,12 +78,20 @@ These times are Linux's. On a system without TCP's user timeout, a client that w
 
 **The deck and the line**
 
-- A command from anyone not in control never changes the deck. If it's a cue, play, stop or record, it's refused with the sender's true place in line.
+- A command from anyone not in control never changes the deck or the log. If it's a cue, play, stop, record or edit, it's refused with the sender's true place in line.
 - A client joins the line at the back, and holds one place. Nothing that another client sends can take away its control or its place, or move it back.
 - When the controller releases, the deck stops and the client that has waited longest has control. The deck is stopped whenever nobody is in control.
-- The controller's `play` and `record` roll the tape from where it is, at 30,000 frames in 1,001 seconds, and its `stop` holds the tape where it is. Only a cue makes the tape jump.
-- `status` gives the deck's true mode and position, and the sender's true place. Neither it nor `request` changes the deck.
-- No command can panic while it's being parsed, or applied to the deck and the line.
+- The controller's `play` and `record` roll the tape from where it is, at 30,000 frames in 1,001 seconds, and its `stop` holds the tape where it is. Only a cue or an edit makes the tape jump. During an edit, `record` changes nothing.
+- `status` gives the deck's true mode and position, and the sender's true place. Neither it nor `request`, `takes` or `take` changes the deck or the log.
+- No command can panic while it's being parsed, or applied to the deck, the line and the log, short of 2^63 takes.
+
+**Edits and takes**
+
+- An edit has the points and the preroll that were typed. It prerolls for exactly that many frames, records from IN, and stops on OUT, whenever the server gets round to looking.
+- An edit records the frames from IN up to OUT, or the first of them if it's cut short, and never a frame outside them.
+- A take made by `record` has just the frames that the tape moved while it was recording.
+- After any command, what the deck had recorded is either still being counted or is the next take, whole, and never both. Nothing else is logged, and an edit's take is in the log from the moment that it reaches OUT.
+- `takes` and `take` answer from that log, which has the latest 1,000 takes. Neither a command nor the passing of time changes a take while it's kept.
 
 **Timecode**
 
@@ -69,26 +102,29 @@ These times are Linux's. On a system without TCP's user timeout, a client that w
 
 **Connections**
 
-- No two connections are given the same id. Each acts only under its own, and nothing but a connection can reach the deck or the line.
+- No two connections are given the same id. Each acts only under its own, and nothing but a connection can change the deck, the line or the log.
 - While it lasts, a connection runs only the command that its latest line spells, and at most once. So a bad line changes nothing, whoever sends it.
 - A client that's in line is disconnected only when reading from it or writing to it fails, and not for a typo or an overlong line. Its timeouts for silence, between lines and partway through one, are turned off, and it's set not to give way to a newcomer.
 - A client that has sent a valid command is never disconnected for an unknown one. If an unknown command comes first, nothing that the client sends is run.
 - Once the listener has found a line to be over 256 bytes, none of that line is run. The next command to run comes from a later line.
 - When a connection ends, its own client is released, and nobody else.
 - The reply to a command is made from what the suite answered, and `granted` is sent only to a client that was found to be in control.
+- `finished` is sent only to a controller whose edit was found to have reached OUT, with the take that's in the log, and never twice for one take.
 
 ## Where the proofs stop
 
-They begin with the lines that Stet's listener has read, and end with the text that's handed to it. They take for granted that the listener keeps to its settings, that changes to the shared state happen one at a time, and that memory doesn't run out. They don't cover a connection that's stopped by a panic or a resource limit. Its place is released by a cleanup, which is only tested.
+They begin with the lines that Stet's listener has read, and end with the text that's handed to it. They take for granted that the listener keeps to its settings, that changes to the shared state happen one at a time, that the clock never goes back, and that memory doesn't run out. They don't cover a connection that's stopped by a panic or a resource limit. Its place is released by a cleanup, which is only tested.
 
-The count of connections is checked for overflow at run time, so after 2^63 of them a new one would fail, and not reuse an id.
+The count of connections is checked for overflow at run time, so after 2^63 of them a new one would fail, and not reuse an id. So is the count of takes.
 
 ## What's only tested
 
 - That every valid command is accepted, carried out and answered, and that all connections share one deck.
 - That requests are read in the order that they arrive, apart from near ties. The proved order of the line is the order in which they were read.
-- How replies and errors are put into words, including the mode and the place in line that they show. Only a timecode's text is proved.
+- How replies and errors are put into words, including the mode, the place in line and the take that they show, and which of a line's faults is reported. Only a timecode's text is proved.
 - That `granted` is always sent when control passes, just once, even partway through a line, and before any reply that depends on it.
+- That `finished` is always sent when an edit reaches OUT, promptly, even partway through a line, and before the reply to any later command.
+- That the longest edit is exactly 12 hours.
 - That an overlong line gets just one reply, and that the line after it is read as usual.
 - That a line which goes on and on can't use up the memory, or keep other editors from being answered.
 - That a close or a reset is noticed, and that a line which it cuts short isn't run.
@@ -96,4 +132,4 @@ The count of connections is checked for overflow at run time, so after 2^63 of t
 - That a flood of commands from other clients can't use up the memory and end a recording.
 - That a vanished machine is dropped in time. `stet test` checks the socket's settings. slow/vanish.py waits three minutes for the real timers, so it's run by hand.
 
-The tests include every label of the day, models of the line and of the whole server, bad lines in the middle of a recording, lines that are cut up and stalled at random, scripted editors that race while the deck is watched at every step, and, on the built server, crowds that ask all at once, a line of 1 GB and a full house of 10,000 editors.
+The tests include every label of the day, models of the line, of a deck that moves a frame at a time and of the whole server, bad lines in the middle of a recording, lines that are cut up and stalled at random, scripted editors that race while the deck is watched at every step, and, on the built server, crowds that ask all at once, a line of 1 GB, an edit that the server sleeps through, a full log and a full house of 10,000 editors.
