@@ -1,7 +1,7 @@
 # Notes
 
 ## Open questions
-- When `record` is sent to a deck that's already playing, it lands partway through a frame. Does that frame count as recorded? For now it does, so a take runs from the timecode in the reply to `record` up to the one that the deck shows when it ends. A punch in and out that are under 33 ms apart, but on two frames, then log a take of one frame.
+- What should a trim do if it would put OUT on a frame that the tape has already reached? For now it gets `error the tape has already reached that frame`, and the edit carries on to its old OUT, so an editor who wants to end it at once sends `stop`. Accepting it would leave recorded frames outside the edit (rule 11), and stopping where the tape is would move OUT by less than was asked (rule 13). The frame that's being recorded counts as reached, so the earliest OUT is the one after the timecode that `status` shows.
 
 ## Rules that must always hold
 1. Nothing that I send changes the deck unless I'm in control. I'm refused, and told my place in line.
@@ -14,8 +14,10 @@
 8. While I'm in line, no typo, paste or unfinished line changes the deck, or costs me my control or my place.
 9. No part of an overlong line is ever run as a command.
 10. Nobody's line, even one that never ends, uses up the server's memory or keeps another editor from being answered.
-11. My edit records exactly the frames from IN up to OUT, or the first of them if it's cut short, and never a frame outside them, however busy or late the server is.
+11. My edit records exactly the frames from IN up to OUT, wherever I've trimmed that to, or the first of them if it's cut short, and never a frame outside them, however busy or late the server is.
 12. Every recording of a frame or more is logged once, with just the frames that it recorded, and a logged take never changes.
+13. A trim that gets `ok` moves OUT by exactly the frames that I asked for, and leaves IN and the preroll alone.
+14. A trim that doesn't get `ok` changes nothing.
 
 ## Other rules
 - Requests count in the order that the server reads them. Two that arrive within a few milliseconds of each other, or while its machine is stalled, may be read in either order.
@@ -24,18 +26,20 @@
 - A silent controller keeps the deck, for as long as it stays connected.
 - A client whose machine has vanished is dropped after three minutes. The line waits meanwhile, or up to six if the next in line vanished too.
 - `record` starts at once, from where the deck is, and doesn't wait for the cue point. To keep the preroll intact, an editor sends `edit`.
+- When `record` is sent to a playing deck, the frame that it lands in counts as recorded, so the take starts at the timecode in the reply.
 - A cue takes no time, and ends any play, recording or edit. Any operation is allowed in any mode, except `record` during an edit.
 - An edit's preroll is counted in frames gone by, so one of a day or more passes IN without recording.
-- An edit that has reached OUT is finished, even if the server is late to notice. A command that it reads after that can't cut the edit short, and `finished` comes before the reply, even to `release`.
+- An edit that has reached OUT is finished, even if the server is late to notice. A command that it reads after that can't cut the edit short or trim it, and `finished` comes before the reply, even to `release`.
 - Nothing of an edit that was cut short happens later, whoever has the deck.
 - A take isn't in the log, or counted by `takes`, until it ends.
 - The tape is a 24-hour loop, so playing past 23:59:59;29 comes to 00:00:00;00. A recording stores nothing.
 - A preroll can be from 0 to 2^63 - 1 frames. One that reaches back past 00:00:00;00 wraps to the end of the day, so one frame before that is 23:59:59;29.
 - `HH:MM:SS:FF`, with a colon before the frames, is refused, since that's how non-drop timecode is written.
-- A malformed cue or edit gets its `error` whoever sends it, and not `refused`. Of an edit's faults, the wrong number of words is reported first, then the leftmost bad word, and then the length.
-- A take's number may have leading zeros. `takes` with words after it is an unknown command, as `stop now` is, and so is any line that isn't UTF-8.
+- A malformed cue, edit or trim gets its `error` whoever sends it, and not `refused`. Of an edit's faults, the wrong number of words is reported first, then the leftmost bad word, and then the length.
+- Of the reasons that the controller's trim can't be made, having no edit in progress is reported first, then the length, and then a frame that the tape has reached.
+- A take's number and a trim's frames may have leading zeros. `takes` with words after it is an unknown command, as `stop now` is, and so is any line that isn't UTF-8.
 - A client that moves up the line isn't told so until it asks, or gets control.
-- An unknown command or a blank line closes a connection that hasn't sent a valid command yet, since it may be speaking another protocol. After one, it only gets the error. A refused command counts as valid, and so does one that gets `error no such take`. A malformed `cue`, `edit` or `take` doesn't.
+- An unknown command or a blank line closes a connection that hasn't sent a valid command yet, since it may be speaking another protocol. After one, it only gets the error. A refused command counts as valid, and so does one that gets `error no such take`, or a trim that can't be made. A malformed `cue`, `edit`, `trim` or `take` doesn't.
 - A client that isn't in line is disconnected after 60 seconds of silence, between lines or partway through one. One that's in line may take as long as it likes over a line, which is read whole when it ends.
 - Any client, even the controller, is disconnected if it leaves its replies backed up for 60 seconds.
 - A paste of several lines is read line by line, so one that is a valid command is run.
