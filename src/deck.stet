@@ -28,6 +28,8 @@ pub type Deck =
 
 pub type Operation = cue(point: Timecode, preroll: Frames) | play | stop | record | make_edit(Edit)
 
+pub type BadTrim = no_edit | bad_length | already_reached
+
 pub type Mode = stopped | cued | playing | prerolling | recording
 
 // What the deck's front panel shows.
@@ -100,6 +102,22 @@ pub fn Deck.after(self, operation: Operation, now: MonotonicTime) -> Deck {
     }
     :make_edit(plan) => :editing(plan, now)
   }
+}
+
+// Moves the OUT of the edit in progress, and returns the new one. `frames` is negative to move it
+// earlier, and none if it's too large for an Int.
+pub fn Deck.trim(edit self, frames: Int?, now: MonotonicTime) -> Timecode {
+  :editing(plan, since) = self else fail BadTrim.no_edit
+  if not @is_in_edit(now) { fail BadTrim.no_edit }
+
+  sum = plan.length.checked_add(frames else fail BadTrim.bad_length) else fail BadTrim.bad_length
+  length = EditLength.of(sum) else fail BadTrim.bad_length
+
+  // The deck would have had to punch out already, and what it has recorded can't be taken back.
+  if frames_between(since, now) - plan.preroll >= length { fail BadTrim.already_reached }
+
+  self = :editing(Edit { ..plan, length }, since)
+  plan.in_point.plus(length)
 }
 
 // Returns what the deck has recorded since its last break, if that's a frame or more.

@@ -154,3 +154,55 @@ test "an edit's end time is the first moment that it's finished" (
   expect deck.finished_edit(end_time - 1us) is none
   expect deck.finished_edit(end_time) == Recording { start: point, frames: length }
 }
+
+test "a trim gives the edit that would have been made with the new OUT" {
+  (frames, out_point) =
+    each((0, "01:00:59;29"), (1, "01:01:00;02"), (-28, "01:00:59;01"), (1_294_645, "13:00:58;00"))
+  now = start + each(0s, 520ms, 2020ms)
+  var deck = new().after(edit_of("01:00:58;00", 59, 30), start)
+  expect deck.trim(frames, now) == timecode.parse(out_point)
+  expect deck == new().after(edit_of("01:00:58;00", 59 + frames, 30), start)
+}
+
+// Returns the new OUT, or else the reason, once it has checked that nothing changed.
+fn trim_text(deck: Deck, frames: Int?, elapsed: Duration) -> Text {
+  var trimmed = deck
+  out_point = trimmed.trim(frames, start + elapsed) catch problem {
+    expect trimmed == deck
+    return problem.name
+  }
+
+  "{out_point}"
+}
+
+test "a trim can't make an edit too short or too long, however large it is" {
+  frames: Int? = each(-30, -31, 1_294_675, 2_589_408, Int.max_value(), Int.min_value(), none)
+  deck = new().after(edit_of("00:00:10;00", 30, 30), start)
+  expect trim_text(deck, frames, each(0s, 1520ms)) == "bad_length"
+}
+
+test "OUT can be trimmed until the microsecond that the tape reaches it, or its new place" {
+  (frames, elapsed, answer) = each(
+    (-29, 1_034_366us, "00:00:10;01"),
+    (-29, 1_034_367us, "already_reached"),
+    (-29, 2_001_999us, "already_reached"),
+    (-1, 1_968_633us, "00:00:10;29"),
+    (-1, 1_968_634us, "already_reached"),
+    (0, 2_001_999us, "00:00:11;00"),
+    (1, 2_001_999us, "00:00:11;01"),
+    (0, 2_002_000us, "no_edit"),
+    (300, 2_002_000us, "no_edit"),
+  )
+  expect trim_text(new().after(edit_of("00:00:10;00", 30, 30), start), frames, elapsed) == answer
+}
+
+test "a preroll that has passed OUT on its way round the day doesn't stop a trim" {
+  deck = new().after(edit_of("05:00:00;00", 30, each(2_589_408, Int.max_value())), start)
+  expect trim_text(deck, -29, 10s) == "05:00:00;01"
+}
+
+test "only an edit can be trimmed" {
+  deck = new().after(each(Operation.play, :stop, :record, :cue(timecode.midnight, 0)), start)
+  frames: Int? = each(0, 1, none)
+  expect trim_text(deck, frames, 1s) == "no_edit"
+}
