@@ -1,5 +1,5 @@
 // The text of the commands and the replies.
-import ./deck { Display, Edit, EditLength }
+import ./deck { BadTrim, Display, Edit, EditLength }
 import ./suite { Command, Reply, Standing }
 import ./takes { Take }
 import ./timecode { Frames, Timecode, spells }
@@ -15,6 +15,7 @@ pub table BadLine       | message: Str {
   preroll_too_large     | "the preroll is too large"
   edit_usage            | "usage: edit IN OUT PREROLL"
   bad_edit_length       | "an edit runs from one frame to 12 hours"
+  trim_usage            | "usage: trim +FRAMES or -FRAMES"
   take_usage            | "usage: take NUMBER"
 }
 
@@ -42,6 +43,8 @@ pub fn parse_command(line: [u8]) -> Command {
     ["edit", in_word, out_word, preroll] =>
       :operate(:make_edit(parse_edit(in_word, out_word, preroll)))
     ["edit", ..] => fail BadLine.edit_usage
+    ["trim", frames] if is_signed_number(frames) => :trim(frames.to_int())
+    ["trim", ..] => fail BadLine.trim_usage
     ["play"] => :operate(:play)
     ["stop"] => :operate(:stop)
     ["record"] => :operate(:record)
@@ -75,6 +78,11 @@ fn parse_preroll(word: Str) -> Frames {
 
 fn is_digits(word: Str) -> Bool { word.bytes.all(byte => byte.is_digit()) }
 
+fn is_signed_number(word: Str) -> Bool {
+  digits = word.strip_prefix("+") else word.strip_prefix("-") else return false
+  not digits.is_empty() and is_digits(digits)
+}
+
 pub fn reply_line(reply: Reply) -> Text {
   match reply {
     :standing(standing) => "ok {standing_text(standing)}\n"
@@ -84,11 +92,19 @@ pub fn reply_line(reply: Reply) -> Text {
     :no_such_take => "error no such take\n"
     :done(display) => "ok {display_text(display)}\n"
     :edit_in_progress => "error edit in progress\n"
+    :trimmed(out_point) => "ok out {out_point}\n"
+    :not_trimmed(problem) => "error {trim_message(problem)}\n"
     :refused(standing) => "refused {standing_text(standing)}\n"
   }
 }
 
 pub fn error_line(problem: BadLine) -> Text { "error {problem.message}\n" }
+
+table trim_message(problem: BadTrim) -> Str {
+  :no_edit         => "no edit in progress"
+  :bad_length      => BadLine.bad_edit_length.message
+  :already_reached => "the tape has already reached that frame"
+}
 
 fn display_text(display: Display) -> Text { "{display.mode.name} {display.position}" }
 
@@ -128,5 +144,14 @@ spec fn says(words: [[u8]], command: Command) -> Bool {
       and spells(words[1], plan.in_point)
       and spells(words[2], plan.in_point.plus(plan.length))
       and parsed_int(words[3]) == plan.preroll
+    :trim(frames) => words.size == 2
+      and words[0] == "trim"
+      and (words[1].starts_with("+") or words[1].starts_with("-"))
+      and parsed_int(words[1]) is some(typed)
+      and if frames is some(read_as) {
+        read_as == typed
+      } else {
+        typed < Int.min_value() or typed > Int.max_value()
+      }
   }
 }

@@ -29,6 +29,12 @@ test "an edit's leftmost fault is reported, and its length is checked last" {
   panic("the edit was accepted")
 }
 
+test "every trim can be typed" (frames: Frames) {
+  zeros = "0".repeat(each(0, 30))
+  expect parse_command("trim +{zeros}{frames}") == :trim(frames)
+  expect parse_command("trim -{zeros}{frames}") == :trim(-frames)
+}
+
 test "every take can be asked for" (number: Frames) {
   expect parse_command("take {number}") == :show_take(number)
   expect parse_command("take {"0".repeat(30)}{number}") == :show_take(number)

@@ -6,7 +6,7 @@ import ./suite { ClientId, Command, Reply, SharedSuite, Standing, Suite }
 import ./takes { Take }
 
 const notice_due = tasks.Notify.new()
-const edit_started = tasks.Notify.new()
+const end_time_set = tasks.Notify.new()
 
 // However a connection ends, even in a panic, its Session is dropped, and that releases its place.
 pub unique type Session { pub readonly client: ClientId } cleanup disconnect(client)
@@ -77,7 +77,7 @@ pub fn run_edit_timer() {
       if now < due { timeout = due - now } else { notice_due_to(client).wake_all() }
     }
 
-    if edit_started.wait(timeout) is :canceled { return }
+    if end_time_set.wait(timeout) is :canceled { return }
   }
 }
 
@@ -117,7 +117,9 @@ fn carry_out(client: ClientId, command: Command) -> Outcome {
       tx.wake_all(notice_due_to(next))
     }
 
-    if before is :in_control and command is :operate(:make_edit(_)) { tx.wake_all(edit_started) }
+    if before is :in_control and command is :operate(:make_edit(_)) | :trim(_) {
+      tx.wake_all(end_time_set)
+    }
 
     Outcome { before, finished, reply, after: suite.standing(client) }
   })

@@ -1,17 +1,24 @@
 // The edit suite: the deck, the line of clients that have asked for control of it, the log of what
 // they have recorded, and their rules.
 import shared_state { SharedState }
-import ./deck { Deck, Display, Operation, Recording }
+import ./deck { BadTrim, Deck, Display, Operation, Recording }
 import ./takes { Take, TakeLog, keeps_takes }
-import ./timecode { label_of, stepped_back }
+import ./timecode { Timecode, label_of, stepped_back }
 
 pub type ClientId = distinct Int
 
 // A client that is waiting in place 1 is the next to get control.
 pub type Standing = in_control | waiting(place: Int) | not_in_line
 
-// A take's number is none if it's too large for an Int, and so for any take.
-pub type Command = request | release | status | count_takes | show_take(Int?) | operate(Operation)
+// A number is none if it's too large for an Int, and so for any take or trim.
+pub type Command =
+  | request
+  | release
+  | status
+  | count_takes
+  | show_take(Int?)
+  | operate(Operation)
+  | trim(frames: Int?)
 
 pub type Reply =
   | standing(Standing)
@@ -21,6 +28,8 @@ pub type Reply =
   | no_such_take
   | done(Display)
   | edit_in_progress
+  | trimmed(out_point: Timecode)
+  | not_trimmed(BadTrim)
   | refused(Standing)
 
 // The first client in `line` is the one in control, so there can't be two, and the deck can't be
@@ -138,7 +147,7 @@ pub fn Suite.handle(edit self, client: ClientId, command: Command, now: Monotoni
   claim @line == match command {
     :request => if (old @line).has(client) { old @line } else { old @line + [client] }
     :release => without(old @line, client)
-    :status | :count_takes | :show_take(_) | :operate(_) => old @line
+    :status | :count_takes | :show_take(_) | :operate(_) | :trim(_) => old @line
   }
 
   // Whatever one client sends, no other loses control, loses its place or moves back.
@@ -203,6 +212,10 @@ pub fn Suite.handle(edit self, client: ClientId, command: Command, now: Monotoni
       if operation is :record and @deck.is_in_edit(now) { return :edit_in_progress }
       operate(edit @deck, edit @log, operation, now)
       :done(@deck.display(now))
+    }
+    :trim(frames) => {
+      if not has_control { return :refused(@standing(client)) }
+      :trimmed(@deck.trim(frames, now)) catch problem { :not_trimmed(problem) }
     }
   }
 }

@@ -35,8 +35,11 @@ test "the suite agrees with a model that hands out tickets" (steps: List<(Editor
       :status => expect reply == :status(before, standing) and after == before
       :count_takes => expect reply is :take_count(_) and after == before
       :show_take(_) => expect reply is :found_take(_) | :no_such_take and after == before
-      :operate(_) if standing is not :in_control =>
+      :operate(_) | :trim(_) if standing is not :in_control =>
         expect reply == :refused(standing) and after == before
+      :trim(_) if not was_in_edit => expect reply == :not_trimmed(:no_edit) and after == before
+      :trim(_) => expect reply is :trimmed(_) | :not_trimmed(:bad_length | :already_reached)
+        and after == before
       :operate(:record) if was_in_edit => expect reply == :edit_in_progress and after == before
       :operate(operation) => {
         expect reply == :done(after)
