@@ -741,18 +741,20 @@ test "a trim of any size is a valid command, so a typo after it is forgiven" wit
 
 type Editor = ann | bo | cy
 
-table Action | line: Str {
-  request    | "request"
-  release    | "release"
-  cue        | "cue 00:01:00;02 10"
-  play       | "play"
-  record     | "record"
-  long_edit  | "edit 00:01:00;02 01:01:00;02 10"
-  short_edit | "edit 00:00:59;29 00:01:00;02 1"
-  stop       | "stop"
-  typo       | "stpo"
-  bad_cue    | "cue 00:01:00;00 10"
-  hang_up    | ""
+table Action   | line: Str {
+  request      | "request"
+  release      | "release"
+  cue          | "cue 00:01:00;02 10"
+  play         | "play"
+  record       | "record"
+  long_edit    | "edit 00:01:00;02 01:01:00;02 10"
+  short_edit   | "edit 00:00:59;29 00:01:00;02 1"
+  trim_later   | "trim +107892"
+  trim_earlier | "trim -107891"
+  stop         | "stop"
+  typo         | "stpo"
+  bad_cue      | "cue 00:01:00;00 10"
+  hang_up      | ""
 }
 
 type Actions = List<(Editor, Action)> where it.size <= 20
@@ -765,7 +767,7 @@ type Model {
   start: Int = 0,
   rolling_since_ms: Int? = none,
   take_start: Int? = none,
-  is_in_edit: Bool = false,
+  out_point: Int? = none,
   takes: List<Text> = [],
 }
 
@@ -780,7 +782,7 @@ fn Model.display(self, now_ms: Int) -> Text {
 }
 
 fn Model.end_take(edit self, end: Int) {
-  @is_in_edit = false
+  @out_point = none
   if @take_start.take() is some(start) and start < end {
     points = "{timecode.from_frame_count(start)} {timecode.from_frame_count(end)}"
     @takes.push("take {@takes.size + 1} {points} {end - start}")
@@ -808,6 +810,18 @@ fn Model.leave(edit self, editor: Editor, now_ms: Int) {
   @line.retain(other => other != editor)
 }
 
+// The trims are of about an hour, so OUT is either long ahead or among the first frames recorded.
+fn Model.trim(edit self, frames: Int, now_ms: Int) -> Text {
+  out_point = frames + (@out_point else return "error no edit in progress\n")
+  if not (1 <= out_point - 1800 <= 1_294_704) {
+    return "error an edit runs from one frame to 12 hours\n"
+  }
+
+  if out_point <= @position(now_ms) { return "error the tape has already reached that frame\n" }
+  @out_point = out_point
+  "ok out {timecode.from_frame_count(out_point)}\n"
+}
+
 // Takes an action, and returns the reply.
 fn Model.act(edit self, editor: Editor, action: Action, now_ms: Int) -> Text {
   if @line.first() == editor and action is :cue | :play | :stop | :long_edit | :short_edit {
@@ -822,13 +836,15 @@ fn Model.act(edit self, editor: Editor, action: Action, now_ms: Int) -> Text {
     _ if @line.first() != editor => return "refused {@standing(editor)}\n"
     :cue => @park("cued", 1790)
     :stop => @park("stopped", @position(now_ms))
-    :record if @is_in_edit => return "error edit in progress\n"
+    :record if @out_point is not none => return "error edit in progress\n"
     :long_edit => {
       @park("recording", 1790)
       @rolling_since_ms = now_ms
       @take_start = 1800
-      @is_in_edit = true
+      @out_point = 109_692
     }
+    :trim_later => return @trim(107_892, now_ms)
+    :trim_earlier => return @trim(-107_891, now_ms)
     :short_edit => {
       // This is over in two frames, while the test is still listening to its reply.
       @park("stopped", 1800)

@@ -79,6 +79,7 @@ type SteppedDeck {
   // When the tape started to roll, and how many frames it has moved since.
   roll: (MonotonicTime, Int)? = none,
   preroll_left: Int = 0,
+  in_point: Timecode = timecode.midnight,
   out_point: Timecode? = none,
   recorded: List<Timecode> = [],
   log: List<Recording> = [],
@@ -127,13 +128,27 @@ fn SteppedDeck.operate(edit self, operation: Operation, now: MonotonicTime) {
       @position = plan.in_point.minus(plan.preroll)
       @roll = (now, 0)
       @preroll_left = plan.preroll
+      @in_point = plan.in_point
       @out_point = plan.in_point.plus(plan.length)
     }
   }
 }
 
+fn SteppedDeck.trim(edit self, frames: Int) -> Reply {
+  old_out = @out_point else return :not_trimmed(:no_edit)
+  if -frames >= @in_point.frames_until(old_out) { return :not_trimmed(:bad_length) }
+
+  new_out = if frames < 0 { old_out.minus(-frames) } else { old_out.plus(frames) }
+  if @recorded.has(new_out) or @position == new_out { return :not_trimmed(:already_reached) }
+
+  @out_point = new_out
+  :trimmed(new_out)
+}
+
 // The edits and the pauses are of much the same length, so a step lands in any part of an edit.
 type FewFrames = Int where 0 <= it <= 4
+
+type SmallTrim = Int where -4 <= it <= 4
 
 type Move =
   | play
@@ -141,6 +156,7 @@ type Move =
   | record
   | cue(Timecode)
   | make_edit(Timecode, FewFrames, FewFrames)
+  | trim(SmallTrim)
   | hand_over
   | look
 
@@ -152,13 +168,29 @@ fn operation_of(move: Move) -> Operation? {
     :cue(point) => :cue(point, 2)
     :make_edit(in_point, extra, preroll) =>
       :make_edit(Edit { in_point, length: 1 + extra, preroll })
-    :look => none
+    :trim(_) | :look => none
   }
 }
 
 test "the deck and the log agree with a deck that moves a frame at a time" (
   steps: List<(Move, u8)>,
 ) {
+  expect_same_as_stepped_deck(steps)
+}
+
+// Among all the other moves, few trims would find an edit in progress, and fewer would add up.
+test "a run of trims agrees with a deck that moves a frame at a time" (
+  in_point: Timecode,
+  preroll: FewFrames,
+  trims: List<(SmallTrim, u8)>,
+) {
+  start: List<(Move, u8)> = [(:make_edit(in_point, 4, preroll), 0)]
+  expect_same_as_stepped_deck(
+    start + trims.map(((frames, pause_ms)) => (Move.trim(frames), pause_ms / 2))
+  )
+}
+
+fn expect_same_as_stepped_deck(steps: [(Move, u8)]) {
   var suite = Suite {}, model = SteppedDeck {}, now = MonotonicTime.distant_past()
   var controller = suite.admit(), other = suite.admit()
   _ = suite.handle(controller, :request, now)
@@ -175,6 +207,9 @@ test "the deck and the log agree with a deck that moves a frame at a time" (
 
     if move is :record and model.out_point is not none {
       expect suite.handle(controller, :operate(:record), now) == :edit_in_progress
+    } else if move is :trim(frames) {
+      expect suite.handle(other, :trim(frames), now) == :refused(:not_in_line)
+      expect suite.handle(controller, :trim(frames), now) == model.trim(frames)
     } else if operation_of(move) is some(operation) {
       model.operate(operation, now)
       if move is :hand_over {
