@@ -268,6 +268,7 @@ test "a late server still stops on OUT, and says so before its next reply" {
     ("takes", "ok takes 1"),
     ("stop", "ok stopped 00:00:11;00"),
     ("release", "ok not-in-line"),
+    ("trim +9000", "error no edit in progress"),
     ("edit 00:00:10;00 00:00:11;00 9000", "ok prerolling 23:55:09;22"),
   )
   editors = [
@@ -309,6 +310,57 @@ test "an edit whose end races a release is either finished or cut short, and log
   expect heard["bo"][1..] == ["ok {logged}", "ok takes 1", "ok stopped {end} not-in-line"]
   expect heard["cy"] == ["ok waiting 1", "refused waiting 1", "granted"]
     or heard["cy"] == ["ok waiting 1", "granted", "ok stopped {end}"]
+}
+
+// Ann's trim either gets in before OUT or comes too late, while Bo and Cy act at the same instant.
+test "a trim that races OUT either lengthens the take, or leaves it as it was announced" {
+  at_ms = each(2000..=2003)
+  editors = [
+    editor("ann", 1, [
+      send(0, "request\nedit 00:00:10;00 00:00:11;00 30\n"),
+      send(at_ms, "trim +30\n"),
+    ]),
+    editor("bo", 2, [send(at_ms, "take 1\n"), send(5000, "take 1\ntakes\nstatus\n")]),
+    editor("cy", 3, [send(500, "request\n"), send(at_ms - 500, "trim +60\n")]),
+  ]
+  heard = simulate(only: [], () => {
+    sim.set_max_delay(2ms)  // This keeps the trims within a frame of the end.
+    run_editors(editors, (_, _) => [])
+  })
+
+  is_in_time = heard["ann"][2].starts_with("ok ")
+  (end, frames) = if is_in_time { ("00:00:12;00", 60) } else { ("00:00:11;00", 30) }
+  logged = "take 1 00:00:10;00 {end} {frames}"
+  if is_in_time {
+    expect heard["ann"][2..] == ["ok out {end}", "finished {logged}"]
+    expect heard["bo"][0] == "error no such take"
+  } else {
+    expect heard["ann"][2..] == ["finished {logged}", "error no edit in progress"]
+    expect heard["bo"][0] == "error no such take" or heard["bo"][0] == "ok {logged}"
+  }
+
+  expect heard["bo"][1..] == ["ok {logged}", "ok takes 1", "ok stopped {end} not-in-line"]
+  expect heard["cy"] == ["ok waiting 1", "refused waiting 1"]
+}
+
+test "the notice of a trimmed edit comes just as the tape reaches its new OUT" {
+  // A slow write would hold back the end of a line for a few milliseconds after the server sent it.
+  fake_net.Network.set_faults(fake_net.Faults { slow_writes_per_1000: 0 })
+  (frames, due) = each(("-15", 1502ms), ("+0", 2002ms), ("+30", 3003ms))
+  editors = [
+    editor("ann", 1, [
+      send(0, "request\nedit 00:00:10;00 00:00:11;00 30\n"),
+      send(each(0, 500, 1490), "trim {frames}\n"),
+    ]),
+  ]
+  var heard_at = List<MonotonicTime>()
+  heard = run_editors(editors, (_, _) => {
+    heard_at.push(Clock.monotonic())
+    []
+  })
+
+  expect heard["ann"].size == 4 and heard["ann"][3].starts_with("finished take 1 ")
+  expect heard_at[3] - heard_at[1] == due
 }
 
 // A terminal may send each key as it's pressed.

@@ -45,6 +45,42 @@ def largest_edit_leaves_the_timer_working(_server):
     ann.expect("finished take 1 23:59:59;28 00:00:00;03 5")
 
 
+def stalled_server_reads_trims_too_late(server):
+    ann = controller()
+    ann.send("edit 00:00:10;00 00:01:10;02 0")
+    ann.expect("ok recording 00:00:10;00")
+
+    # This trim is sent in time, but the tape has passed its OUT when the server reads it.
+    server.send_signal(signal.SIGSTOP)
+    ann.send("trim -1785\ntrim -0")
+    time.sleep(1)
+    server.send_signal(signal.SIGCONT)
+    ann.expect("error the tape has already reached that frame")
+    ann.expect("ok out 00:01:10;02")
+
+
+def largest_trims_and_a_flood_of_them_add_up(_server):
+    ann = controller()
+    ann.send("edit 00:00:00;00 12:00:00;00 9223372036854775807")
+    ann.expect("ok prerolling 01:37:44;01")
+    for frames in ["+1", "+9223372036854775807", "-9223372036854775808", "+" + "9" * 250]:
+        ann.send(f"trim {frames}")
+        ann.expect("error an edit runs from one frame to 12 hours")
+    for _ in range(100):
+        ann.send("\n".join(["trim -1294703", "trim +1294703"] * 1000))
+        for _ in range(1000):
+            ann.expect("ok out 00:00:00;01")
+            ann.expect("ok out 12:00:00;00")
+
+    # The timer is waiting for the old OUT, 12 hours away, when the trim comes.
+    ann.send("edit 00:00:00;00 12:00:00;00 90")
+    ann.expect("ok prerolling 23:59:57;00")
+    time.sleep(0.1)
+    ann.send("trim -" + "1294703".zfill(250))
+    ann.expect("ok out 00:00:00;01")
+    ann.expect("finished take 1 00:00:00;00 00:00:00;01 1")
+
+
 def notice_comes_while_a_line_pours_in(_server):
     ann = controller()
     is_over = threading.Event()
@@ -94,6 +130,8 @@ def full_log_outlasts_a_flood_of_questions(_server):
 for check in [
     stalled_server_records_just_the_edit,
     largest_edit_leaves_the_timer_working,
+    stalled_server_reads_trims_too_late,
+    largest_trims_and_a_flood_of_them_add_up,
     notice_comes_while_a_line_pours_in,
     full_log_outlasts_a_flood_of_questions,
 ]:
