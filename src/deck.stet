@@ -107,6 +107,12 @@ pub fn Deck.after(self, operation: Operation, now: MonotonicTime) -> Deck {
 // Moves the OUT of the edit in progress, and returns the new one. `frames` is negative to move it
 // earlier, and none if it's too large for an Int.
 pub fn Deck.trim(edit self, frames: Int?, now: MonotonicTime) -> Timecode {
+  claim never panics
+  claim match trim_fault(old self, frames, now) {
+    some(fault) => fails fault and self == old self
+    none => succeeds and has_moved_out(old self, self, frames, result)
+  }
+
   :editing(plan, since) = self else fail BadTrim.no_edit
   if not @is_in_edit(now) { fail BadTrim.no_edit }
 
@@ -267,6 +273,28 @@ spec fn frames_recorded(deck: Deck, now: MonotonicTime) -> Int {
     :editing(plan, since) if has_reached_out(plan, since, now) => plan.length
     :editing(plan, since) => max(frames_gone_by(since, now) - plan.preroll, 0)
   }
+}
+
+pub spec fn trim_fault(deck: Deck, frames: Int?, now: MonotonicTime) -> BadTrim? {
+  :editing(plan, since) = deck else return :no_edit
+  if has_reached_out(plan, since, now) { return :no_edit }
+
+  distance = frames else return :bad_length
+  length = plan.length + distance
+  if length < 1 or length > 1_294_704 { return :bad_length }
+  if frames_gone_by(since, now) >= plan.preroll + length { :already_reached } else { none }
+}
+
+// OUT has moved by just that many frames, to `out_point`, and the rest of the edit is as it was.
+pub spec fn has_moved_out(before: Deck, after: Deck, frames: Int?, out_point: Timecode) -> Bool {
+  before is :editing(plan, since)
+    and after is :editing(trimmed, trimmed_since)
+    and frames is some(distance)
+    and trimmed.length == plan.length + distance
+    and stepped_back(label_of(out_point), trimmed.length) == label_of(plan.in_point)
+    and trimmed.in_point == plan.in_point
+    and trimmed.preroll == plan.preroll
+    and trimmed_since == since
 }
 
 // A tape at rest starts now from where it is, and one that's moving isn't disturbed.

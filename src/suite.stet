@@ -1,7 +1,7 @@
 // The edit suite: the deck, the line of clients that have asked for control of it, the log of what
 // they have recorded, and their rules.
 import shared_state { SharedState }
-import ./deck { BadTrim, Deck, Display, Operation, Recording }
+import ./deck { BadTrim, Deck, Display, Operation, Recording, has_moved_out, trim_fault }
 import ./takes { Take, TakeLog, keeps_takes }
 import ./timecode { Timecode, label_of, stepped_back }
 
@@ -140,6 +140,25 @@ pub fn Suite.handle(edit self, client: ClientId, command: Command, now: Monotoni
   // A cue parks the deck where stepping back from the cue point, a frame at a time, would take it.
   claim if had_control and command is :operate(:cue(point, preroll)) {
     @deck is :cued(parked) and label_of(parked) == stepped_back(label_of(point), preroll)
+  }
+
+  // The controller's trim moves OUT as it asked, or else changes nothing and gives the reason.
+  claim if command is :trim(frames) {
+    if not had_control {
+      result == :refused(@standing(client))
+    } else if trim_fault(old @deck, frames, now) is some(fault) {
+      result == :not_trimmed(fault) and @deck == old @deck
+    } else {
+      result is :trimmed(out_point) and has_moved_out(old @deck, @deck, frames, out_point)
+    }
+  }
+
+  // No trim moves the tape, starts or ends a recording, or changes what has been recorded.
+  claim if command is :trim(_) {
+    @deck.display(now) == (old @deck).display(now)
+      and @deck.recorded(now) == (old @deck).recorded(now)
+      and @log == old @log
+      and @log_at(now) == (old self).log_at(now)
   }
 
   // A client joins at the back, keeps its place if it asks again, and leaves only by its own
