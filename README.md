@@ -50,9 +50,10 @@ Each command is one line, in lower case, and gets one line in reply.
 | `play` | the controller | Rolls the tape | `ok playing TIMECODE` |
 | `record` | the controller | Rolls the tape, recording | `ok recording TIMECODE`, or `error edit in progress` |
 | `edit IN OUT PREROLL` | the controller | Parks the deck as `cue IN PREROLL` would, rolls at once, and records from IN up to OUT | `ok MODE TIMECODE` |
+| `trim +N`, `trim -N` | the controller | Moves the OUT of the edit in progress N frames later, or earlier | `ok out TIMECODE`, or `error` and the reason |
 | `stop` | the controller | Stops the tape where it is | `ok stopped TIMECODE` |
 
-- TIMECODE is `HH:MM:SS;FF`, and so are IN, OUT, START and END. In a reply, TIMECODE is where the deck is.
+- TIMECODE is `HH:MM:SS;FF`, and so are IN, OUT, START and END. In a reply, TIMECODE is where the deck is, except that `trim` gives the new OUT.
 - STANDING is `in-control`, `waiting N` or `not-in-line`. The client that is `waiting 1` is next.
 - MODE is `stopped`, `cued`, `playing`, `prerolling` or `recording`.
 - Anyone else who sends one of the controller's commands gets `refused STANDING`.
@@ -66,6 +67,20 @@ An edit is `prerolling` until PREROLL frames have gone by, and then `recording`.
 
 The controller's `stop`, `cue`, `play`, next `edit`, release or disconnect cuts an edit short, and has its usual effect. No `finished` is sent. Its `record` during an edit, preroll included, is an error and changes nothing.
 
+The controller can move OUT with `trim`, during the preroll or the recording. Trims add up, and `trim +0` or `trim -0` just shows OUT. It's still one take: the deck stops on the new OUT, and `finished` and the log give that OUT.
+
+    ann> edit 01:00:58;00 01:00:59;29 30    ok prerolling 01:00:57;00
+    ann> trim +31                           ok out 01:01:01;02
+    ann> trim -30                           ok out 01:01:00;02
+         (three seconds later)
+    ann>                                    finished take 1 01:00:58;00 01:01:00;02 60
+
+N is all digits, straight after its sign. Anything else gets `error usage: trim +FRAMES or -FRAMES`, whoever sends it. A trim that can't be made changes nothing, and gets one of these:
+
+- `error no edit in progress`, which includes an edit that has reached OUT.
+- `error an edit runs from one frame to 12 hours`, however large N is.
+- `error the tape has already reached that frame`, if the new OUT has been recorded, or is being recorded now. To end an edit at once, send `stop`.
+
 A take is one unbroken recording, made by `edit` or by `record`. It's logged when it ends, however it ends, unless no whole frame was recorded. A second `record` carries a take on, and an `edit` ends it. Takes are numbered from 1, across all editors. START is the first frame recorded, END is the frame after the last, and FRAMES is the true count, even over 24 hours.
 
 ## When an editor's machine vanishes
@@ -78,7 +93,7 @@ These times are Linux's. On a system without TCP's user timeout, a client that w
 
 **The deck and the line**
 
-- A command from anyone not in control never changes the deck or the log. If it's a cue, play, stop, record or edit, it's refused with the sender's true place in line.
+- A command from anyone not in control never changes the deck or the log. If it's a cue, play, stop, record, edit or trim, it's refused with the sender's true place in line.
 - A client joins the line at the back, and holds one place. Nothing that another client sends can take away its control or its place, or move it back.
 - When the controller releases, the deck stops and the client that has waited longest has control. The deck is stopped whenever nobody is in control.
 - The controller's `play` and `record` roll the tape from where it is, at 30,000 frames in 1,001 seconds, and its `stop` holds the tape where it is. Only a cue or an edit makes the tape jump. During an edit, `record` changes nothing.
@@ -87,8 +102,10 @@ These times are Linux's. On a system without TCP's user timeout, a client that w
 
 **Edits and takes**
 
-- An edit has the points and the preroll that were typed. It prerolls for exactly that many frames, records from IN, and stops on OUT, whenever the server gets round to looking.
+- An edit has the points and the preroll that were typed, until a trim moves its OUT. It prerolls for exactly that many frames, records from IN, and stops on OUT, whenever the server gets round to looking.
 - An edit records the frames from IN up to OUT, or the first of them if it's cut short, and never a frame outside them.
+- A trim that's made moves OUT by exactly the frames that were typed, leaves IN, the preroll and their timing alone, and is answered with the new OUT. Any other trim changes nothing.
+- The controller's trim is made whenever an edit is in progress, it would still run from one frame to 12 hours, and the tape has yet to reach the new OUT, and at no other time. No trim moves the tape, or changes what has been recorded or logged.
 - A take made by `record` has just the frames that the tape moved while it was recording.
 - After any command, what the deck had recorded is either still being counted or is the next take, whole, and never both. Nothing else is logged, and an edit's take is in the log from the moment that it reaches OUT.
 - `takes` and `take` answer from that log, which has the latest 1,000 takes. Neither a command nor the passing of time changes a take while it's kept.
@@ -123,8 +140,8 @@ The count of connections is checked for overflow at run time, so after 2^63 of t
 - That requests are read in the order that they arrive, apart from near ties. The proved order of the line is the order in which they were read.
 - How replies and errors are put into words, including the mode, the place in line and the take that they show, and which of a line's faults is reported. Only a timecode's text is proved.
 - That `granted` is always sent when control passes, just once, even partway through a line, and before any reply that depends on it.
-- That `finished` is always sent when an edit reaches OUT, promptly, even partway through a line, and before the reply to any later command.
-- That the longest edit is exactly 12 hours.
+- That `finished` is always sent when an edit reaches OUT, trimmed or not, promptly, even partway through a line, and before the reply to any later command.
+- That the longest edit that can be typed is exactly 12 hours.
 - That an overlong line gets just one reply, and that the line after it is read as usual.
 - That a line which goes on and on can't use up the memory, or keep other editors from being answered.
 - That a close or a reset is noticed, and that a line which it cuts short isn't run.
@@ -132,4 +149,4 @@ The count of connections is checked for overflow at run time, so after 2^63 of t
 - That a flood of commands from other clients can't use up the memory and end a recording.
 - That a vanished machine is dropped in time. `stet test` checks the socket's settings. slow/vanish.py waits three minutes for the real timers, so it's run by hand.
 
-The tests include every label of the day, models of the line, of a deck that moves a frame at a time and of the whole server, bad lines in the middle of a recording, lines that are cut up and stalled at random, scripted editors that race while the deck is watched at every step, and, on the built server, crowds that ask all at once, a line of 1 GB, an edit that the server sleeps through, a full log and a full house of 10,000 editors.
+The tests include every label of the day, models of the line, of a deck that moves a frame at a time and of the whole server, bad lines in the middle of a recording, lines that are cut up and stalled at random, scripted editors that race while the deck is watched at every step, and, on the built server, crowds that ask all at once, a line of 1 GB, an edit and a trim that the server sleeps through, a full log and a full house of 10,000 editors.
