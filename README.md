@@ -91,10 +91,12 @@ These times are Linux's. On a system without TCP's user timeout, a client that w
 
 ## What's proved
 
+These rules say what a command does once the server has read and accepted it. That every valid command is accepted and answered is only tested, and so is the wording of replies.
+
 **The deck and the line**
 
 - A command from anyone not in control never changes the deck or the log. If it's a cue, play, stop, record, edit or trim, it's refused with the sender's true place in line.
-- A client joins the line at the back, and holds one place. Nothing that another client sends can take away its control or its place, or move it back.
+- A client joins the line at the back when its `request` is read, and holds one place. Nothing that another client sends can take away its control or its place, or move it back.
 - When the controller releases, the deck stops and the client that has waited longest has control. The deck is stopped whenever nobody is in control.
 - The controller's `play` and `record` roll the tape from where it is, at 30,000 frames in 1,001 seconds, and its `stop` holds the tape where it is. Only a cue or an edit makes the tape jump. During an edit, `record` changes nothing.
 - `status` gives the deck's true mode and position, and the sender's true place. Neither it nor `request`, `takes` or `take` changes the deck or the log.
@@ -102,12 +104,13 @@ These times are Linux's. On a system without TCP's user timeout, a client that w
 
 **Edits and takes**
 
-- An edit has the points and the preroll that were typed, until a trim moves its OUT. It prerolls for exactly that many frames, records from IN, and stops on OUT, whenever the server gets round to looking.
+- An edit has the points and the preroll that were typed, until a trim moves its OUT. It prerolls for exactly that many frames, records from IN, and stops on OUT, however late the server is.
 - An edit records the frames from IN up to OUT, or the first of them if it's cut short, and never a frame outside them.
 - A trim that's made moves OUT by exactly the frames that were typed, leaves IN, the preroll and their timing alone, and is answered with the new OUT. Any other trim changes nothing.
-- The controller's trim is made whenever an edit is in progress, it would still run from one frame to 12 hours, and the tape has yet to reach the new OUT, and at no other time. No trim moves the tape, or changes what has been recorded or logged.
+- The controller's trim is made if, and only if, an edit is in progress, the edit would still run from one frame to 12 hours, and the tape has yet to reach the new OUT.
+- No trim moves the tape, or changes what has been recorded or logged.
 - A take made by `record` has just the frames that the tape moved while it was recording.
-- After any command, what the deck had recorded is either still being counted or is the next take, whole, and never both. Nothing else is logged, and an edit's take is in the log from the moment that it reaches OUT.
+- A command either lets a recording carry on, or ends it and logs all of it, once, as the next take. Nothing else is logged, and an edit's take is in the log from the moment that it reaches OUT.
 - `takes` and `take` answer from that log, which has the latest 1,000 takes. Neither a command nor the passing of time changes a take while it's kept.
 
 **Timecode**
@@ -120,27 +123,27 @@ These times are Linux's. On a system without TCP's user timeout, a client that w
 **Connections**
 
 - No two connections are given the same id. Each acts only under its own, and nothing but a connection can change the deck, the line or the log.
-- While it lasts, a connection runs only the command that its latest line spells, and at most once. So a bad line changes nothing, whoever sends it.
-- A client that's in line is disconnected only when reading from it or writing to it fails, and not for a typo or an overlong line. Its timeouts for silence, between lines and partway through one, are turned off, and it's set not to give way to a newcomer.
+- While it lasts, a connection runs only the command that its latest line spells, and at most once. So a bad line changes nothing, whoever sends it. A pasted line that does spell a command is run like any other.
+- A client that's in line isn't disconnected for a typo, an overlong line or silence, or to make room for a newcomer. It's disconnected only when reading from it or writing to it fails. That includes a shutdown, and leaving its replies backed up for 60 seconds, as after a huge paste.
 - A client that has sent a valid command is never disconnected for an unknown one. If an unknown command comes first, nothing that the client sends is run.
-- Once the listener has found a line to be over 256 bytes, none of that line is run. The next command to run comes from a later line.
+- Once a line has been found to be over 256 bytes, none of that line is run. The next command to run comes from a later line.
 - When a connection ends, its own client is released, and nobody else.
-- The reply to a command is made from what the suite answered, and `granted` is sent only to a client that was found to be in control.
-- `finished` is sent only to a controller whose edit was found to have reached OUT, with the take that's in the log, and never twice for one take.
+- The reply to a command is made from that command's result, and `granted` is sent only to a client that was found to be in control.
+- `finished` is sent only to a controller whose edit was found to have reached OUT, and it gives the take that's in the log. That it's sent just once is only tested.
 
 ## Where the proofs stop
 
-They begin with the lines that Stet's listener has read, and end with the text that's handed to it. They take for granted that the listener keeps to its settings, that changes to the shared state happen one at a time, that the clock never goes back, and that memory doesn't run out. They don't cover a connection that's stopped by a panic or a resource limit. Its place is released by a cleanup, which is only tested.
+They begin with the lines that Stet's network library, the listener, has read, and end with the text that's handed to it. They take for granted that the listener keeps to its settings, that changes to the shared state happen one at a time, that the clock never goes back, and that memory doesn't run out. They don't cover a connection that's stopped by a panic or a resource limit. Its place is released by a cleanup, which is only tested.
 
 The count of connections is checked for overflow at run time, so after 2^63 of them a new one would fail, and not reuse an id. So is the count of takes.
 
 ## What's only tested
 
 - That every valid command is accepted, carried out and answered, and that all connections share one deck.
-- That requests are read in the order that they arrive, apart from near ties. The proved order of the line is the order in which they were read.
+- That requests are read in the order that they arrive, apart from near ties. This doesn't hold while hundreds of clients flood the server: new connections then wait to be let in, and a client that's already connected can get ahead of them by a second or more.
 - How replies and errors are put into words, including the mode, the place in line and the take that they show, and which of a line's faults is reported. Only a timecode's text is proved.
 - That `granted` is always sent when control passes, just once, even partway through a line, and before any reply that depends on it.
-- That `finished` is always sent when an edit reaches OUT, trimmed or not, promptly, even partway through a line, and before the reply to any later command.
+- That `finished` is always sent when an edit reaches OUT, trimmed or not, just once, promptly, even partway through a line, and before the reply to any later command.
 - That the longest edit that can be typed is exactly 12 hours.
 - That an overlong line gets just one reply, and that the line after it is read as usual.
 - That a line which goes on and on can't use up the memory, or keep other editors from being answered.
