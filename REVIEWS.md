@@ -25,3 +25,26 @@ All of it was on the built server, over real sockets.
 ### What's called proved
 
 In a scratch copy, a connection that sent `finished` twice, and a parser that turned down `trim +100`, each still met all of its function's claims. README.md now says which part of those rules is proved. It also says that a shutdown or unread replies disconnect a client in line, and that a flood can upset the order of requests.
+
+## 2027-01-07, at ae5d305
+
+No bug found. This looked where the review above didn't. Its five cases for the owner still stand, and there are three more below.
+
+### What I tried
+
+All but the last item was on the built server, over real sockets.
+
+- Replies to pipelined commands that are followed by a half-close, an unfinished line, an overlong line or an unknown command. None was lost. TCP urgent data, as telnet sends it, between lines and inside one.
+- 684 pastes by the controller that resemble HTTP, HTTP/2, TLS, STUN or a command (`stop` with a NUL, a BOM, a no-break space or terminal escapes), after different first lines. None ended the recording.
+- 45 seconds each of nonstop trims (20 million), edits (16 million), blank lines, overlong lines and one endless line, with 32 MB of memory. Every line was answered, memory stayed flat, and a waiting editor was always answered within 7 ms.
+- 300,000 handovers by reset, each in an edit. Nearly 10,000 editors coming and going through 2,500 takes, and then a controller with 1.2 million replies backed up.
+- The smallest memory limit, and limits of 24 to 1,024 open files, with a flood and 500 extra callers during a recording. It always survived. With 32 files or fewer, the extra callers may wait unanswered instead of getting `bye server full`.
+- Bursts of 200 newcomers for the last few connections, which always went to the earliest. Requests, from old and new connections, sent to a server that was frozen for 66 seconds. Signals while lines were half typed, and bad and IPv6 addresses for `--listen`.
+- A ten-minute edit through midnight, trimmed in its preroll, on the real clock.
+- On a simulated clock, a recording of 400 days, and then a 12-hour edit with a preroll of 50 days, trimmed in its last hour.
+
+### For the owner to decide
+
+1. **A full server drops a newcomer who's still typing their first line, long before the 60 seconds that NOTES.md gives.** With 9,999 editors in line (or 31, with `STET_MEMORY=16M`), Cy connects and types `reques` at a letter a second. Six seconds in, Di connects and sends `request`. By the last rule of NOTES.md, Di should get `bye server full`, since Cy has sent something and has spent under 60 seconds on the line. Instead Cy got `bye server full`, and Di got `ok waiting 9999`. When eight newcomers had each typed `req`, one was dropped after only 0.3 seconds. Nobody who had finished a line, even a malformed one, was dropped. I haven't counted it as a bug, since it's the listener's way of making room, and Cy had no place to lose. Should NOTES.md say "never finished a line", or should Cy be kept?
+2. **A much smaller paste can end a recording** than the 3.7 MB in the second case above, if the controller's client doesn't read its replies. With 10,000 lines of `a line of text` (150 KB), it lost control and its recording after 182 seconds, though it was still connected. With 50,000 lines it took 61 seconds. With 5,000 it was still recording after 260. NOTES.md allows this for replies that are backed up, but rule 8 doesn't.
+3. **`finished` can be two frames late after a long edit.** It came 66 ms after OUT in the ten-minute edit, which I ran once, against at most 3 ms in the review above. The deck stopped on OUT and the take was exact, and the ticket's cases allow about 100 ms. It matters only if a client uses the notice to time something else.
