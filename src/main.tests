@@ -349,6 +349,63 @@ test "a paste doesn't end a recording, and neither end of it is run" with scenar
   })
 }
 
+const unknown = "error unknown command\n"
+const too_many = "error too many bad lines\n"
+
+test "a paste whose errors nobody reads costs nobody their recording or their place"
+    with scenarios {
+  with_server(() => {
+    line_up(["ann", "bo"])
+    expect send("ann", "record\n") == "ok recording 00:00:00;00\n"
+    early_for_ann = write_bytes("ann", "a line of text\n".repeat(10_000), 0s).bytes()
+    early_for_bo = write_bytes("bo", "a line of text\n".repeat(50_000), 0s).bytes()
+    wait(200s)
+    expect send("cy", "request\n") == "ok waiting 2\n"
+    expect early_for_ann.utf8_lossy() + receive("ann") == unknown.repeat(100) + too_many
+    expect early_for_bo.utf8_lossy() + receive("bo") == unknown.repeat(100) + too_many
+    expect send("ann", "status\n").words().list() is ["ok", "recording", _, "in-control"]
+    expect send("bo", "status\n").words().list() is ["ok", "recording", _, "waiting", "1"]
+  })
+}
+
+test "bad lines of every kind count toward the 100 that are answered" with scenarios {
+  overlong = "x".repeat(257)
+  with_server(() => {
+    line_up(["ann", "bo"])
+    lines = "\n".repeat(98) + "cue\n{overlong}\ntrim 5\n{overlong}\nstpo\ntake 1\nstpo\n"
+    expect send("ann", lines)
+      == unknown.repeat(98)
+        + "error usage: cue HH:MM:SS;FF PREROLL\nerror line too long\n"
+        + "{too_many}error no such take\n{unknown}"
+  })
+}
+
+test "a refused command starts the count again, and out of line there's no count" with scenarios {
+  with_server(() => {
+    line_up(["ann", "bo"])
+    expect send("bo", "\n".repeat(100) + "play\n" + "\n".repeat(100))
+      == unknown.repeat(100) + "refused waiting 1\n" + unknown.repeat(100)
+    expect send("bo", "release\n") == "ok not-in-line\n"
+    expect send("bo", "\n".repeat(150)) == unknown.repeat(150)
+  })
+}
+
+test "notices still come to a client whose bad lines get no reply" with scenarios {
+  with_server(() => {
+    line_up(["ann", "bo"])
+    started_ms = start_tape("edit 00:00:10;00 00:00:11;00 30", "ok prerolling 00:00:09;00")
+    for errors in tasks.map(["ann", "bo"], name => send(name, "\n".repeat(150))) {
+      expect errors == unknown.repeat(100) + too_many
+    }
+
+    expect receive_by("ann", started_ms, 2100ms) == "finished take 1 00:00:10;00 00:00:11;00 30\n"
+    expect send("ann", "release\n") == "ok not-in-line\n"
+    expect receive("bo") == "granted\n"
+    expect send("bo", "\n") == ""
+    expect send("bo", "status\n") == "ok stopped 00:00:11;00 in-control\n"
+  })
+}
+
 test "a client is granted control partway through a line, short or overlong" with scenarios {
   with_server(() => {
     line_up(["ann", "bo"])

@@ -1,0 +1,30 @@
+#!/usr/bin/env python3
+"""Checks, on Linux's real TCP timers, that a paste whose errors go unread doesn't end a recording.
+
+It takes 200 seconds:
+
+    stet build && PROGRAM=tmp/main PORT=9000 PYTHONPATH=test slow/paste.py
+"""
+import time
+
+from editors import Editor, running_server
+
+with running_server():
+    ann, bo = Editor(), Editor()
+    ann.send("request\nrecord")
+    ann.expect("ok in-control")
+    ann.expect("ok recording 00:00:00;00")
+    bo.send("request")
+    bo.expect("ok waiting 1")
+
+    ann.socket.sendall(b"a line of text\n" * 10_000)
+    bo.socket.sendall(b"a line of text\n" * 50_000)
+    time.sleep(200)
+
+    for editor, standing in [(ann, "in-control"), (bo, "waiting 1")]:
+        for _ in range(100):
+            editor.expect("error unknown command")
+        editor.expect("error too many bad lines")
+        editor.send("status")
+        status = editor.receive()
+        assert status.startswith("ok recording ") and status.endswith(f" {standing}\n"), status
