@@ -1009,3 +1009,54 @@ test "a client in line gets one reply for each line, however it's cut up" (typin
     }
   })
 }
+
+table BadKind | line: Str           | error: Str {
+  blank       | ""                  | "unknown command"
+  prose       | "stop the deck"     | "unknown command"
+  malformed   | "cue 01:00:00:00 5" | "a drop-frame timecode is written HH:MM:SS;FF"
+  overlong    | overlong_release    | "line too long"
+}
+
+const overlong_release: Text = "release".pad_end(257)
+
+table PasteSize | lines: Size {
+  one           | 1
+  half          | 50
+  just_under    | 99
+  huge          | 4000
+}
+
+// A batch is one or more pastes, whose errors go unread for minutes, and then a valid command.
+data Batch { first: (BadKind, PasteSize), more: Pastes, is_refusable: Bool }
+type Pastes = List<(BadKind, PasteSize)> where it.size <= 3
+type Batches = List<Batch> where it.size <= 3
+
+test "no mix of unread pastes costs an editor anything, and just 101 lines in a row are answered" (
+  is_controller: Bool,
+  batches: Batches,
+) with scenarios {
+  (name, standing) = if is_controller { ("ann", "in-control") } else { ("bo", "waiting 1") }
+  with_server(() => {
+    line_up(["ann", "bo", "cy"])
+    expect send("ann", "cue 01:00:00;00 0\n") == "ok cued 01:00:00;00\n"
+    for batch in batches {
+      var text = "", errors = List<Text>()
+      for (kind, size) in List.filled(1, batch.first) + batch.more {
+        text.add("{kind.line}\n".repeat(size.lines))
+        errors.grow_by(size.lines, "error {kind.error}\n")
+      }
+
+      early = write_bytes(name, text, 0s).bytes().utf8_lossy()
+      wait(10m)
+      expect send("cy", "status\n") == "ok cued 01:00:00;00 waiting 2\n"
+      expect early + receive(name)
+        == errors.first_items(100).join("") + if errors.size > 100 { too_many } else { "" }
+      if batch.is_refusable {
+        reply = if is_controller { "error no edit in progress" } else { "refused {standing}" }
+        expect send(name, "trim +1\n") == "{reply}\n"
+      } else {
+        expect send(name, "request\n") == "ok {standing}\n"
+      }
+    }
+  })
+}

@@ -110,6 +110,14 @@ pub fn handle_connection(edit connection: listener.Connection) {
       or (listener.Connection.read_line_or failed :too_long and not was_left_in_line())
   }
 
+  // Bad lines can't make a write fail either. However many a client in line sends, it's sent at
+  // most 101 errors before its next valid command, which is too few to back up.
+  claim before protocol.error_line(_) {
+    after Session.run returned outcome {
+      outcome.after is :not_in_line or Session.run called or protocol.error_line.calls.size <= 100
+    }
+  }
+
   // Nor may the listener drop that client for being silent or slow, or to make room for another.
   claim before listener.Connection.read_line_or(reader, _, _, _) {
     if was_left_in_line() {
