@@ -11,7 +11,7 @@
 5. The deck never parks on a skipped label, or shows one.
 6. The deck parks exactly where stepping back from my cue point, one frame at a time, would take it.
 7. Two connections never count as one client.
-8. While I'm in line, no typo, paste or unfinished line changes the deck, or costs me my control or my place.
+8. While I'm in line, no typo, unfinished line or paste without a valid command in it changes the deck, or costs me my control or my place, even if I never read its errors.
 9. No part of an overlong line is ever run as a command.
 10. Nobody's line, even one that never ends, uses up the server's memory or keeps another editor from being answered.
 11. My edit records exactly the frames from IN up to OUT, wherever I've trimmed that to, or the first of them if it's cut short, and never a frame outside them, however busy or late the server is.
@@ -41,7 +41,7 @@
 - A client that moves up the line isn't told so until it asks, or gets control.
 - An unknown command or a blank line closes a connection that hasn't sent a valid command yet, since it may be speaking another protocol. After one, it only gets the error. A refused command counts as valid, and so does one that gets `error no such take`, or a trim that can't be made. A malformed `cue`, `edit`, `trim` or `take` doesn't.
 - A client that isn't in line is disconnected after 60 seconds of silence, between lines or partway through one. One that's in line may take as long as it likes over a line, which is read whole when it ends.
-- Any client, even the controller, is disconnected if it leaves its replies backed up for 60 seconds.
-- A paste of several lines is read line by line, so one that is a valid command is run.
+- Any client, even the controller, is disconnected if it leaves its replies backed up for 60 seconds. One that's in line gets too few errors for that, unless it keeps sending valid commands between its pastes and reads none of the replies.
+- A paste of several lines is read line by line, so one that is a valid command is run, and starts the count of bad lines again. Being granted control doesn't start it again.
 - A client that closes only its sending side has disconnected, once the commands that it sent have been answered.
 - At most 10,000 clients are connected at once, or fewer if the process can't open that many files or has less than 512 KB of memory for each. The next is told `bye server full`, unless room can be made by dropping a client that isn't in line, and has either never sent anything or spent over 60 seconds on one line.

@@ -59,6 +59,7 @@ Each command is one line, in lower case, and gets one line in reply.
 - Anyone else who sends one of the controller's commands gets `refused STANDING`.
 - A line that isn't a valid command, such as a cue to a skipped label, gets `error` and the reason. After `error unknown command`, a client that has yet to send a valid command is disconnected.
 - A line may have 256 bytes, not counting its LF or CR LF. From a client that's in line, a longer one is thrown away whole, and gets `error line too long` when it ends. Any other client is disconnected at once.
+- From a client that's in line, the first 100 bad lines in a row get their errors, the 101st gets `error too many bad lines`, and later ones get no reply. A bad line is any that isn't a valid command, including a blank, malformed or overlong one. The next valid command is answered as usual, and starts the count again.
 - The server sends three lines without being asked. `granted` comes when control passes to a waiting client, and `finished` when the controller's edit reaches OUT, even if that client is partway through a line. `bye` comes with a reason, when the server ends a connection because it's full or shutting down, or a client that isn't in line was idle or sent too long a line. A connection can also end with no `bye`.
 
 ## Edits and takes
@@ -124,7 +125,8 @@ These rules say what a command does once the server has read and accepted it. Th
 
 - No two connections are given the same id. Each acts only under its own, and nothing but a connection can change the deck, the line or the log.
 - While it lasts, a connection runs only the command that its latest line spells, and at most once. So a bad line changes nothing, whoever sends it. A pasted line that does spell a command is run like any other.
-- A client that's in line isn't disconnected for a typo, an overlong line or silence, or to make room for a newcomer. It's disconnected only when reading from it or writing to it fails. That includes a shutdown, and leaving its replies backed up for 60 seconds, as after a huge paste.
+- A client that's in line isn't disconnected for a typo, an overlong line or silence, or to make room for a newcomer. It's disconnected only when reading from it or writing to it fails. That includes a shutdown, and leaving its replies backed up for 60 seconds.
+- However many bad lines a client in line sends, at most 101 errors are made for it between one valid command and the next. That so few don't back up is only tested.
 - A client that has sent a valid command is never disconnected for an unknown one. If an unknown command comes first, nothing that the client sends is run.
 - Once a line has been found to be over 256 bytes, none of that line is run. The next command to run comes from a later line.
 - When a connection ends, its own client is released, and nobody else.
@@ -145,7 +147,8 @@ The count of connections is checked for overflow at run time, so after 2^63 of t
 - That `granted` is always sent when control passes, just once, even partway through a line, and before any reply that depends on it.
 - That `finished` is always sent when an edit reaches OUT, trimmed or not, just once, promptly, even partway through a line, and before the reply to any later command.
 - That the longest edit that can be typed is exactly 12 hours.
-- That an overlong line gets just one reply, and that the line after it is read as usual.
+- That each of the first 101 bad lines in a row gets just one reply, even if it's overlong, and that the line after it is read as usual.
+- That a paste whose errors are never read doesn't end a connection, or hold up a notice. slow/paste.py waits 200 seconds for the real timers, so it's run by hand.
 - That a line which goes on and on can't use up the memory, or keep other editors from being answered.
 - That a close or a reset is noticed, and that a line which it cuts short isn't run.
 - Timeouts, limits, a full server and shutting down.

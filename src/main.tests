@@ -465,14 +465,15 @@ test "a shutdown doesn't wait for an idle client" with scenarios {
   })
 }
 
-test "a controller that stops reading its replies loses control" with scenarios {
-  size = each(6, 257)
+test "a controller that stops reading loses control for its commands, but not for its bad lines"
+    with scenarios {
+  (size, notice) = each((6, "granted\n"), (257, ""))
   with_server(() => {
     line_up(["ann", "bo"])
     _ = write_bytes("ann", "{"status".pad_end(size)}\n".repeat(8000), 0s)
     expect send("bo", "request\n") == "ok waiting 1\n"
     wait(5m)
-    expect receive("bo") == "granted\n"
+    expect receive("bo") == notice
   })
 }
 

@@ -17,6 +17,7 @@ pub table BadLine       | message: Str {
   bad_edit_length       | "an edit runs from one frame to 12 hours"
   trim_usage            | "usage: trim +FRAMES or -FRAMES"
   take_usage            | "usage: take NUMBER"
+  too_many              | "too many bad lines"
 }
 
 // What a waiting client is sent, without asking, when control passes to it.

@@ -3,12 +3,15 @@ import net
 import sockets { SocketOption, Sockets }
 import tasks
 import server/listener
-import ./protocol
+import ./protocol { BadLine }
 import ./session { Session }
 import ./suite { Standing }
 import ./takes { Take }
 
 const max_line_size = 256
+
+// After this many bad lines in a row, a client in line gets one more error, and then none.
+const max_bad_lines_answered = 100
 
 // A client is dropped once its machine has acknowledged nothing for this long.
 const vanish_timeout = 180s
@@ -38,21 +41,22 @@ pub fn handle_connection(edit connection: listener.Connection) {
     after listener.Connection.read_line_or returned some(_) { protocol.parse_command called }
   }
 
-  // No part of an overlong line is run. Nothing runs until that line has had its error, the error
-  // waits for the line's end, and whatever runs after an error is a later line.
+  // No part of an overlong line is run. Nothing runs until that line has been rejected, that waits
+  // for the line's end, and whatever runs after a rejection is a later line.
   claim before listener.Connection.read_line_or(_, max_bytes, _, _) { max_bytes == 256 }
   claim before Session.run(_, _) {
-    after listener.Connection.read_line_or failed _ { protocol.error_line(:too_long) called }
+    after listener.Connection.read_line_or failed _ { reject_line(problem: :too_long) called }
   }
 
-  claim before protocol.error_line(_) {
+  claim never uses protocol.error_line except [reject_line]
+  claim before reject_line(_, _, _, _) {
     after listener.Connection.read_line_or failed _ {
       listener.Connection.read_line_or returned some(_)
     }
   }
 
   claim before Session.run(_, _) {
-    after protocol.error_line returned _ { listener.Connection.read_line_or returned some(_) }
+    after reject_line returned _ { listener.Connection.read_line_or returned some(_) }
   }
 
   // Dropping an overlong line never drops the next one with it.
@@ -136,6 +140,7 @@ pub fn handle_connection(edit connection: listener.Connection) {
   var last_told: Standing = :not_in_line
   var last_take_told = 0
   var has_sent_command = false
+  var errors_in_a_row = 0
   var is_in_overlong_line = false
   loop {
     invariant was_left_in_line() == (last_told is not :not_in_line)
@@ -143,8 +148,14 @@ pub fn handle_connection(edit connection: listener.Connection) {
     invariant has_sent_command == (protocol.parse_command returned _)
     invariant has_sent_command or protocol.parse_command never failed :unknown_command
     invariant every protocol.finished_line(told) returned _ { told.number <= last_take_told }
+    invariant after Session.run returned outcome {
+      outcome.after is :not_in_line
+        or Session.run called
+        or protocol.error_line.calls.size <= errors_in_a_row
+    }
+
     invariant is_in_overlong_line
-      or after listener.Connection.read_line_or failed _ { protocol.error_line(:too_long) called }
+      or after listener.Connection.read_line_or failed _ { reject_line(problem: :too_long) called }
 
     if is_owed_notice(last_told, client.standing()) {
       connection.send(protocol.granted_line)
@@ -181,13 +192,13 @@ pub fn handle_connection(edit connection: listener.Connection) {
 
     line = received else continue
     if is_in_overlong_line {
-      connection.send(protocol.error_line(:too_long))
+      reject_line(edit connection, :too_long, is_in_line, edit errors_in_a_row)
       is_in_overlong_line = false
       continue
     }
 
     command = protocol.parse_command(line) catch problem {
-      connection.send(protocol.error_line(problem))
+      reject_line(edit connection, problem, is_in_line, edit errors_in_a_row)
 
       // A stranger may be speaking some other protocol, but a typo mustn't disconnect an editor.
       if problem is :unknown_command and not has_sent_command { return }
@@ -195,6 +206,7 @@ pub fn handle_connection(edit connection: listener.Connection) {
     }
 
     has_sent_command = true
+    errors_in_a_row = 0
 
     // If control passed or an edit finished while the line was on its way, the notice goes first.
     outcome = client.run(command)
@@ -207,6 +219,23 @@ pub fn handle_connection(edit connection: listener.Connection) {
     connection.send(protocol.reply_line(outcome.reply))
     last_told = outcome.after
   }
+}
+
+// Errors that are never read would back up, and cost a client in line its connection.
+fn reject_line(
+  edit connection: listener.Connection,
+  problem: BadLine,
+  is_in_line: Bool,
+  edit errors_in_a_row: Int,
+) {
+  if not is_in_line { return connection.send(protocol.error_line(problem)) }
+
+  // With no reply to push it out, what's held back would wait for the end of the paste.
+  if errors_in_a_row > max_bad_lines_answered { return connection.flush() }
+
+  errors_in_a_row += 1
+  error = if errors_in_a_row > max_bad_lines_answered { BadLine.too_many } else { problem }
+  connection.send(protocol.error_line(error))
 }
 
 // Keepalive probes go only to a quiet connection. While a line such as `granted` is waiting to be
