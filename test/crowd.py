@@ -1,34 +1,18 @@
 #!/usr/bin/env python3
 """Has a crowd of editors ask for control faster than the built server can answer them."""
 import random
-import time
 
-from editors import Editor, allow_connections, running_server
+from editors import (
+    Editor,
+    allow_connections,
+    let_time_pass,
+    new_onlooker,
+    place_told,
+    running_server,
+)
 
 CROWD = 2000
 WAVES = 4
-
-
-def look(onlooker):
-    onlooker.send("status")
-    onlooker.expect("ok stopped 00:00:00;00 not-in-line")
-
-
-def new_onlooker():
-    onlooker = Editor()
-    look(onlooker)
-    return onlooker
-
-
-def let_time_pass(onlooker):
-    """Makes whoever asks next plainly later, even on a slow machine.
-
-    Requests that come within milliseconds of each other are a tie, which the server may read in
-    any order. This gives it half a second in which it's seen to be running.
-    """
-    for _ in range(50):
-        look(onlooker)
-        time.sleep(0.01)
 
 
 def latecomer_goes_behind_a_crowd():
@@ -70,11 +54,6 @@ def control_passes_wave_by_wave(seed):
     for editor, next_editor in zip(line, line[1:]):
         editor.close()
         next_editor.expect("granted")
-
-
-def place_told(editor):
-    reply = editor.receive()
-    return 0 if reply == "ok in-control\n" else int(reply.removeprefix("ok waiting "))
 
 
 allow_connections((WAVES + 1) * CROWD)

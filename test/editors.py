@@ -5,6 +5,7 @@ import resource
 import socket
 import subprocess
 import sys
+import time
 
 PORT = int(os.environ["PORT"])
 
@@ -27,6 +28,33 @@ class Editor:
     def close(self):
         self.input.close()
         self.socket.close()
+
+
+def look(onlooker):
+    onlooker.send("status")
+    onlooker.expect("ok stopped 00:00:00;00 not-in-line")
+
+
+def new_onlooker():
+    onlooker = Editor()
+    look(onlooker)
+    return onlooker
+
+
+def let_time_pass(onlooker):
+    """Makes whoever asks next plainly later, even on a slow machine.
+
+    Requests that come within milliseconds of each other are a tie, which the server may read in
+    any order. This gives it half a second in which it's seen to be running.
+    """
+    for _ in range(50):
+        look(onlooker)
+        time.sleep(0.01)
+
+
+def place_told(editor):
+    reply = editor.receive()
+    return 0 if reply == "ok in-control\n" else int(reply.removeprefix("ok waiting "))
 
 
 def allow_connections(count):
