@@ -2,6 +2,7 @@
 """Has editors line up on the built server while 1,000 other clients flood it and read the replies."""
 import contextlib
 import multiprocessing
+import random
 import selectors
 import socket
 import threading
@@ -19,26 +20,43 @@ from editors import (
 FLOODERS = 1000
 CROWD = 2000
 
+# What a flooder sends over and over. Only a client that's in line may send the rest.
+COMMANDS = [b"status\n", b"takes\n", b"take 1\n", b"play\n", b"cue\n", b"status".ljust(256) + b"\n"]
+PASTES = [b"\n", b"a line of text\n", b"x" * 300 + b"\n", b"x" * 300]
+
 
 class Flooder:
-    """Sends `text` over and over, without waiting for its replies."""
+    """Sends `text` over and over. If it's patient, it waits for all the replies each time."""
 
-    def __init__(self, text):
-        self.socket = Editor().socket
+    def __init__(self, text, is_patient=False, is_in_line=False):
+        editor = Editor()
+        if is_in_line:
+            editor.send("request")
+            place_told(editor)
+
+        self.socket = editor.socket
         # This only keeps the flood from using up the system's memory for sockets.
         self.socket.setsockopt(socket.SOL_SOCKET, socket.SO_SNDBUF, 16384)
         self.socket.setblocking(False)
         self.text = text
+        self.is_patient = is_patient
         self.unsent = b""
+        self.replies_due = 0
 
     def write(self):
-        self.unsent = self.unsent or self.text
+        if not self.unsent:
+            if self.is_patient and self.replies_due:
+                return
+            self.unsent = self.text
+            self.replies_due += self.text.count(b"\n")
+
         with contextlib.suppress(BlockingIOError):
             self.unsent = self.unsent[self.socket.send(self.unsent) :]
 
     def read(self):
         replies = self.socket.recv(1 << 16)
         assert replies and b"bye" not in replies, "a flooder was disconnected"
+        self.replies_due -= replies.count(b"\n")
 
 
 def flood(new_flooder, has_begun, is_over):
@@ -102,6 +120,42 @@ def latecomer_goes_behind_a_crowd(wait):
         assert sorted(map(place_told, crowd)) == list(range(1, CROWD + 1))
 
 
+def drawn_flooders(draw, is_in_line):
+    """Returns a function that makes a mix of two kinds of flooder."""
+    nonstop = draw.choice(PASTES if is_in_line else COMMANDS) * draw.choice([1, 1000])
+    other = draw.choice(COMMANDS) * draw.choice([1, 3, 30, 1000])
+    is_patient = draw.random() < 0.7
+    share_of_others = draw.choice([0, 0.1, 0.5, 1])
+
+    def new_flooder():
+        if draw.random() < share_of_others:
+            return Flooder(other, is_patient, is_in_line)
+        return Flooder(nonstop, False, is_in_line)
+
+    return new_flooder
+
+
+def no_flood_lets_a_wave_get_ahead(seed):
+    """Draws a flood. A crowd asks, then a connected editor, then more newcomers."""
+    draw = random.Random(seed)
+    is_in_line = seed % 3 == 0
+    _ann, onlooker = controller(), new_onlooker()
+    bo = new_onlooker()
+    with flooding(drawn_flooders(draw, is_in_line)):
+        time.sleep(draw.choice([0, 1]))
+        crowd = ask_in_a_crowd(CROWD)
+        let_time_pass(onlooker)
+        bo.send("request")
+        let_time_pass(onlooker)
+        waves = [crowd, [bo], ask_in_a_crowd(20)]
+
+        first = 1 + FLOODERS * is_in_line
+        for number, wave in enumerate(waves):
+            places = list(range(first, first + len(wave)))
+            assert sorted(map(place_told, wave)) == places, f"seed {seed}: wave {number} was passed"
+            first += len(wave)
+
+
 def one_busy_client_isnt_slowed():
     ann = controller()
     started = time.monotonic()
@@ -120,3 +174,6 @@ with running_server():
     latecomer_goes_behind_a_crowd(wait=lambda _: time.sleep(1))
 with running_server():
     latecomer_goes_behind_a_crowd(wait=let_time_pass)
+for seed in range(9):
+    with running_server():
+        no_flood_lets_a_wave_get_ahead(seed)
