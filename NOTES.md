@@ -5,7 +5,7 @@
 
 ## Rules that must always hold
 1. Nothing that I send changes the deck unless I'm in control. I'm refused, and told my place in line.
-2. Nobody who asked for control after me gets it before me, and nobody else can take away my control or my place.
+2. Nobody who asked for control after me gets it before me, near ties and stalls apart, even while 1,000 other clients flood the server. Nobody else can take away my control or my place.
 3. When the controller releases or disconnects, the deck stops, and the next in line has control. A controller whose machine has vanished counts as disconnected after about three minutes.
 4. A valid timecode, turned into a frame count and back, is the same timecode.
 5. The deck never parks on a skipped label, or shows one.
@@ -20,7 +20,10 @@
 14. A trim that doesn't get `ok` changes nothing.
 
 ## Other rules
-- Requests count in the order that the server reads them. Two that arrive within a few milliseconds of each other, or while its machine is stalled, may be read in either order.
+- Requests count in the order that the server reads them. Two that arrive within a few milliseconds of each other, or while its machine is stalled, may be read in either order. A near tie is wider, up to about 0.2 seconds, while thousands of editors connect at once or 1,000 clients flood the server.
+- A heavier flood can still upset the order. With 8,000 flooders, a tie is up to about half a second. And if more newcomers are waiting to be let in than the system will queue (4,096 on Linux), the rest have to try again a second or more later, and their requests count from then.
+- Clients that send lines without waiting for their replies take turns, 25 lines at a time, so a flooder's own `request` counts from when its earlier lines have been answered. One that sends a command at a time, and waits for its reply, never waits for a turn.
+- A client is flooding once it's 4,000 bytes ahead of the server, or has sent 1,000 lines ahead at over 100 a second, until it slows to less than that. A shorter burst doesn't wait behind flooders, but it does share turns with clients that haven't sent enough yet to count as flooding.
 - A free deck still has to be asked for with `request`.
 - A client that never asked for control is told `not-in-line`, and a refused command doesn't put it in line.
 - A silent controller keeps the deck, for as long as it stays connected.

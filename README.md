@@ -84,6 +84,17 @@ N is all digits, straight after its sign. Anything else gets `error usage: trim 
 
 A take is one unbroken recording, made by `edit` or by `record`. It's logged when it ends, however it ends, unless no whole frame was recorded. A second `record` carries a take on, and an `edit` ends it. Takes are numbered from 1, across all editors. START is the first frame recorded, END is the frame after the last, and FRAMES is the true count, even over 24 hours.
 
+## When clients flood the server
+
+Clients that send lines without waiting for their replies take turns, so that newcomers are still let in promptly. Each command is still answered, in order. A client that sends a command at a time, and waits for its reply, never waits for a turn, and one busy client has all the turns to itself.
+
+Requests keep their order while 1,000 other clients flood the server, apart from near ties. A tie is a few milliseconds on a quiet server, and up to about 0.2 seconds with that flood and 2,000 editors connecting at once. A heavier flood can still upset the order:
+
+- With 8,000 flooders, requests up to about half a second apart may be read in either order.
+- The system queues only so many newcomers (4,096 on Linux). If more than that are waiting to be let in, the rest have to try again a second or more later, and their requests count from then.
+
+Those times were measured on one machine, and a slower one will have longer ties.
+
 ## When an editor's machine vanishes
 
 A machine that loses power or its network can't say so. The server drops a client once its machine has acknowledged nothing for three minutes, give or take a few seconds, and that counts as a disconnect. Until then the deck keeps rolling and the line waits. If control passes to a client that has vanished but hasn't been dropped yet, the line waits up to three minutes from then. An outage of under 100 seconds costs a silent editor nothing.
@@ -142,7 +153,8 @@ The count of connections is checked for overflow at run time, so after 2^63 of t
 ## What's only tested
 
 - That every valid command is accepted, carried out and answered, and that all connections share one deck.
-- That requests are read in the order that they arrive, apart from near ties. This doesn't hold while hundreds of clients flood the server: new connections then wait to be let in, and a client that's already connected can get ahead of them by a second or more.
+- That requests are read in the order that they arrive, apart from near ties, even while 1,000 other clients flood the server.
+- That flooders are all answered, in order, and that their turns don't hold up anyone else.
 - How replies and errors are put into words, including the mode, the place in line and the take that they show, and which of a line's faults is reported. Only a timecode's text is proved.
 - That `granted` is always sent when control passes, just once, even partway through a line, and before any reply that depends on it.
 - That `finished` is always sent when an edit reaches OUT, trimmed or not, just once, promptly, even partway through a line, and before the reply to any later command.
@@ -155,4 +167,4 @@ The count of connections is checked for overflow at run time, so after 2^63 of t
 - That a flood of commands from other clients can't use up the memory and end a recording.
 - That a vanished machine is dropped in time. `stet test` checks the socket's settings. slow/vanish.py waits three minutes for the real timers, so it's run by hand.
 
-The tests include every label of the day, models of the line, of a deck that moves a frame at a time and of the whole server, bad lines in the middle of a recording, lines that are cut up and stalled at random, scripted editors that race while the deck is watched at every step, and, on the built server, crowds that ask all at once, a line of 1 GB, an edit and a trim that the server sleeps through, a full log and a full house of 10,000 editors.
+The tests include every label of the day, models of the line, of a deck that moves a frame at a time and of the whole server, bad lines in the middle of a recording, lines that are cut up and stalled at random, scripted editors that race while the deck is watched at every step, and, on the built server, crowds that ask all at once, with and without floods of many kinds, a line of 1 GB, an edit and a trim that the server sleeps through, a full log and a full house of 10,000 editors.

@@ -9,6 +9,7 @@ import server/listener
 import ./session { Session }
 import ./suite { SharedSuite }
 import ./talk
+import ./turns { Turns }
 
 // The claims of these functions cover every way to reach the deck, the line and the log.
 claim never uses SharedSuite except [
@@ -31,7 +32,7 @@ data Options is cli.Cli {
 // The exit code is 2 for a bad option, and 1 for any other failure.
 fn main() {
   Options { listen: address } = cli.read<Options>("deck")
-  with SharedSuite = suite.new() {
+  with SharedSuite = suite.new(), Turns = turns.new() {
     has_listened = listener.serve(
       address.host,
       address.port,

@@ -7,6 +7,7 @@ import ./protocol { BadLine }
 import ./session { Session }
 import ./suite { Standing }
 import ./takes { Take }
+import ./turns { Pace }
 
 const max_line_size = 256
 
@@ -142,6 +143,7 @@ pub fn handle_connection(edit connection: listener.Connection) {
   var has_sent_command = false
   var errors_in_a_row = 0
   var is_in_overlong_line = false
+  var pace = Pace()
   loop {
     invariant was_left_in_line() == (last_told is not :not_in_line)
     invariant has_sent_command == (Session.run called)
@@ -175,6 +177,14 @@ pub fn handle_connection(edit connection: listener.Connection) {
     // A full listener would otherwise give a slow typist's connection to a newcomer.
     connection.evict_when_full = if is_in_line { :never } else { options.evict_when_full }
     connection.mark_idle()  // A shutdown doesn't wait for a connection that is between requests.
+
+    // A client that waits for each reply has nothing buffered, so it never waits for a turn.
+    // Nor does anyone in a shutdown, which lets in no newcomers and has little time.
+    bytes_ahead = connection.buffered_size()
+    if (bytes_ahead > 0 or is_in_overlong_line) and not listener.is_draining() {
+      pace.count_line(bytes_ahead, () => connection.flush())
+    }
+
     received = connection.read_line_or(
       max_line_size,
       client.notice_due(),

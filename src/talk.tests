@@ -4,6 +4,7 @@ import shared_state
 import sim { always }
 import test_peers { Client, PeerEvent, Step, send, with_peers }
 import ./suite { ClientId, SharedSuite }
+import ./turns { Turns }
 
 const port = 9000
 
@@ -16,7 +17,7 @@ fn Roster.add(edit self, client: ClientId) { @clients.push(client) }
 
 fn Roster.has(self, client: ClientId) -> Bool { @clients.has(client) }
 
-with fake_net, SharedSuite = suite.new(), Obeyed = Roster {}
+with fake_net, SharedSuite = suite.new(), Turns = turns.new(), Obeyed = Roster {}
 
 // The server has room for just the three editors.
 fn serve(has_timer: Bool) -> Bool {

@@ -120,6 +120,16 @@ def latecomer_goes_behind_a_crowd(wait):
         assert sorted(map(place_told, crowd)) == list(range(1, CROWD + 1))
 
 
+def short_burst_doesnt_wait_behind_the_flood():
+    _ann, bo, cy = controller(), Editor(), new_onlooker()
+    with flooding(status_flooder):
+        time.sleep(1)
+        bo.send("status\n" * 500 + "request")
+        let_time_pass(cy)
+        cy.send("request")
+        cy.expect("ok waiting 2")
+
+
 def drawn_flooders(draw, is_in_line):
     """Returns a function that makes a mix of two kinds of flooder."""
     nonstop = draw.choice(PASTES if is_in_line else COMMANDS) * draw.choice([1, 1000])
@@ -174,6 +184,8 @@ with running_server():
     latecomer_goes_behind_a_crowd(wait=lambda _: time.sleep(1))
 with running_server():
     latecomer_goes_behind_a_crowd(wait=let_time_pass)
+with running_server():
+    short_burst_doesnt_wait_behind_the_flood()
 for seed in range(9):
     with running_server():
         no_flood_lets_a_wave_get_ahead(seed)
