@@ -74,11 +74,24 @@ pub fn run_edit_timer() {
     now = Clock.monotonic()
     var timeout = forever
     if controller is some(client) and end_time is some(due) {
-      if now < due { timeout = due - now } else { notice_due_to(client).wake_all() }
+      if now < due { timeout = timeout_for(due - now) } else { notice_due_to(client).wake_all() }
     }
 
     if end_time_set.wait(timeout) is :canceled { return }
   }
+}
+
+// Returns how long to wait before looking again, when the edit has that long to go.
+fn timeout_for(time_left: Duration) -> Duration {
+  require time_left > 0s
+
+  // The timer never sleeps past OUT, however far off that is, even if its wait lasts 1% too long.
+  claim result.micros() + result.micros() / 100 <= time_left.micros()
+
+  // Nor does it spin.
+  claim result.micros() * 2 > time_left.micros()
+
+  time_left
 }
 
 fn disconnect(client: ClientId) {
