@@ -64,7 +64,7 @@ Each command is one line, in lower case, and gets one line in reply.
 
 ## Edits and takes
 
-An edit is `prerolling` until PREROLL frames have gone by, and then `recording`. It runs forward, through midnight if need be, for one frame to 12 hours (1,294,704 frames). OUT is the first frame that isn't recorded, and the deck stops on it. The editor keeps control, and is sent `finished take N IN OUT FRAMES`, before the reply to any command that's carried out after that.
+An edit is `prerolling` until PREROLL frames have gone by, and then `recording`. It runs forward, through midnight if need be, for one frame to 12 hours (1,294,704 frames). OUT is the first frame that isn't recorded, and the deck stops on it. The editor keeps control, and is sent `finished take N IN OUT FRAMES`, before the reply to any command that's carried out after that. On an idle server it comes within one frame of OUT, and never before, however long the preroll and the edit.
 
 The controller's `stop`, `cue`, `play`, next `edit`, release or disconnect cuts an edit short, and has its usual effect. No `finished` is sent. Its `record` during an edit, preroll included, is an error and changes nothing.
 
@@ -143,6 +143,7 @@ These rules say what a command does once the server has read and accepted it. Th
 - When a connection ends, its own client is released, and nobody else.
 - The reply to a command is made from that command's result, and `granted` is sent only to a client that was found to be in control.
 - `finished` is sent only to a controller whose edit was found to have reached OUT, and it gives the take that's in the log. That it's sent just once is only tested.
+- However far off OUT is, the wait that's worked out for the `finished` timer ends by then, even if the system makes it 1% too long. That the timer uses that wait, and that the notice then comes in time, is only tested.
 
 ## Where the proofs stop
 
@@ -157,7 +158,7 @@ The count of connections is checked for overflow at run time, so after 2^63 of t
 - That flooders are all answered, in order, and that their turns don't hold up anyone else.
 - How replies and errors are put into words, including the mode, the place in line and the take that they show, and which of a line's faults is reported. Only a timecode's text is proved.
 - That `granted` is always sent when control passes, just once, even partway through a line, and before any reply that depends on it.
-- That `finished` is always sent when an edit reaches OUT, trimmed or not, just once, promptly, even partway through a line, and before the reply to any later command.
+- That `finished` is always sent when an edit reaches OUT, trimmed or not, just once, within a frame, even partway through a line, and before the reply to any later command. slow/long_edit.py times a two-minute edit on the real clock, so it's run by hand.
 - That the longest edit that can be typed is exactly 12 hours.
 - That each of the first 101 bad lines in a row gets just one reply, even if it's overlong, and that the line after it is read as usual.
 - That a paste whose errors are never read doesn't end a connection, or hold up a notice. slow/paste.py waits 200 seconds for the real timers, so it's run by hand.

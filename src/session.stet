@@ -81,7 +81,8 @@ pub fn run_edit_timer() {
   }
 }
 
-// Returns how long to wait before looking again, when the edit has that long to go.
+// Returns how long to wait before looking again, when the edit has that long to go. Linux may end a
+// wait late by up to 0.5% of its length, so this stops short.
 fn timeout_for(time_left: Duration) -> Duration {
   require time_left > 0s
 
@@ -91,7 +92,7 @@ fn timeout_for(time_left: Duration) -> Duration {
   // Nor does it spin.
   claim result.micros() * 2 > time_left.micros()
 
-  time_left
+  time_left - time_left / 100
 }
 
 fn disconnect(client: ClientId) {
