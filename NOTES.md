@@ -47,4 +47,5 @@
 - Any client, even the controller, is disconnected if it leaves its replies backed up for 60 seconds. One that's in line gets too few errors for that, unless it keeps sending valid commands between its pastes and reads none of the replies.
 - A paste of several lines is read line by line, so one that is a valid command is run, and starts the count of bad lines again. Being granted control doesn't start it again.
 - A client that closes only its sending side has disconnected, once the commands that it sent have been answered.
-- At most 10,000 clients are connected at once, or fewer if the process can't open that many files or has less than 512 KB of memory for each. The next is told `bye server full`, unless room can be made by dropping a client that isn't in line, and has either never sent anything or spent over 60 seconds on one line.
+- At most 10,000 clients are connected at once, or fewer if the process can't open that many files or has less than 512 KB of memory for each. The next is told `bye server full`, unless room can be made.
+- A client that hasn't finished its first line may be dropped to make room, with `bye server full`, even within a second of connecting. So may one that isn't in line, and has spent over 60 seconds on a later line.

@@ -400,6 +400,23 @@ test "a newcomer to a full server takes the place of a client that has sent noth
   expect heard["newcomer"] == ["ok waiting 2"]
 }
 
+test "a newcomer to a full server takes the place of a client that's still on its first line" {
+  heard = run_editors(
+    [
+      editor("ann", 1, [send(0, "request\n")]),
+      editor("bo", 2, [send(100, "request\n")]),
+      editor("cy", 3, [send(0, "req")]),
+      Client {
+        name: "di",
+        steps: [Step { after_ms: 7000, action: :dial(port) }, send(0, "request\n")],
+      },
+    ],
+    (_, _) => [],
+  )
+  expect heard["ann"] == ["ok in-control"] and heard["bo"] == ["ok waiting 1"]
+  expect heard["cy"] == ["bye server full"] and heard["di"] == ["ok waiting 2"]
+}
+
 // Five seconds into a connection, this stops it wherever it's waiting, so only cleanups run.
 fn handle_until_stopped(edit connection: listener.Connection, is_out_of_memory: Bool) {
   tasks.cancel_when(
