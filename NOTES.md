@@ -1,7 +1,7 @@
 # Notes
 
 ## Open questions
-- What should a trim do if it would put OUT on a frame that the tape has already reached? For now it gets `error the tape has already reached that frame`, and the edit carries on to its old OUT, so an editor who wants to end it at once sends `stop`. Accepting it would leave recorded frames outside the edit (rule 11), and stopping where the tape is would move OUT by less than was asked (rule 13). The frame that's being recorded counts as reached, so the earliest OUT is the one after the timecode that `status` shows.
+- Should rule 8 hold for a client that has shrunk its socket's receive buffer to under 8 KB, and never reads? The 101 errors of a paste (2 to 5 KB) may not fit, and after three minutes Linux drops it, by the same timer that drops a vanished machine. For now it's dropped, since lifting that timer would break rule 3. A buffer of the usual size holds the errors easily.
 
 ## Rules that must always hold
 1. Nothing that I send changes the deck unless I'm in control. I'm refused, and told my place in line.
@@ -35,10 +35,12 @@
 - An edit that has reached OUT is finished, even if the server is late to notice. A command that it reads after that can't cut the edit short or trim it, and `finished` comes before the reply, even to `release`.
 - Nothing of an edit that was cut short happens later, whoever has the deck.
 - A take isn't in the log, or counted by `takes`, until it ends.
+- A restart loses the log, and takes are numbered from 1 again. A shutdown sends only its `bye`, even in the middle of an edit.
 - The tape is a 24-hour loop, so playing past 23:59:59;29 comes to 00:00:00;00. A recording stores nothing.
 - A preroll can be from 0 to 2^63 - 1 frames. One that reaches back past 00:00:00;00 wraps to the end of the day, so one frame before that is 23:59:59;29.
 - `HH:MM:SS:FF`, with a colon before the frames, is refused, since that's how non-drop timecode is written.
 - A malformed cue, edit or trim gets its `error` whoever sends it, and not `refused`. Of an edit's faults, the wrong number of words is reported first, then the leftmost bad word, and then the length.
+- A trim to a frame that the tape has reached is an error, and the edit carries on. The frame that's being recorded counts as reached, so the earliest OUT is the one after the timecode that `status` shows.
 - Of the reasons that the controller's trim can't be made, having no edit in progress is reported first, then the length, and then a frame that the tape has reached.
 - A take's number and a trim's frames may have leading zeros. `takes` with words after it is an unknown command, as `stop now` is, and so is any line that isn't UTF-8.
 - A client that moves up the line isn't told so until it asks, or gets control.
