@@ -1,8 +1,5 @@
 # Notes
 
-## Open questions
-- Should rule 8 hold for a client that has shrunk its socket's receive buffer to under 8 KB, and never reads? The 101 errors of a paste (2 to 5 KB) may not fit, and after three minutes Linux drops it, by the same timer that drops a vanished machine. For now it's dropped, since lifting that timer would break rule 3. A buffer of the usual size holds the errors easily.
-
 ## Rules that must always hold
 1. Nothing that I send changes the deck unless I'm in control. I'm refused, and told my place in line.
 2. Nobody who asked for control after me gets it before me, near ties and stalls apart, even while 1,000 other clients flood the server. Nobody else can take away my control or my place.
@@ -11,7 +8,7 @@
 5. The deck never parks on a skipped label, or shows one.
 6. The deck parks exactly where stepping back from my cue point, one frame at a time, would take it.
 7. Two connections never count as one client.
-8. While I'm in line, no typo, unfinished line or paste without a valid command in it changes the deck, or costs me my control or my place, even if I never read its errors.
+8. While I'm in line, no typo, unfinished line or paste without a valid command in it changes the deck, or costs me my control or my place, even if I never read its errors. This has one limit: a client that has shrunk its receive buffer to under 8 KB, and never reads, may be dropped as if it had vanished.
 9. No part of an overlong line is ever run as a command.
 10. Nobody's line, even one that never ends, uses up the server's memory or keeps another editor from being answered.
 11. My edit records exactly the frames from IN up to OUT, wherever I've trimmed that to, or the first of them if it's cut short, and never a frame outside them, however busy or late the server is.
