@@ -1,7 +1,7 @@
 // These tests run the real main on a simulated network and clock, so a wait takes no time and a
 // race can be repeated.
 import tasks
-import server/scenarios { checkpoint, close, send_sigterm, wait, write_bytes }
+import server/scenarios { checkpoint, close, send_sigterm, start, wait, write_bytes }
 import ./timecode
 
 fn with_server(scenario: fn()) {
@@ -390,6 +390,19 @@ test "a refused command starts the count again, and out of line there's no count
   })
 }
 
+test "bad lines count only from when a client joins the line" with scenarios {
+  with_server(() => {
+    line_up(["ann", "bo"])
+    expect send("cy", "status\n" + "\n".repeat(150) + "request\n" + "\n".repeat(102) + "status\n")
+      == "ok stopped 00:00:00;00 not-in-line\n"
+        + unknown.repeat(150)
+        + "ok waiting 2\n"
+        + unknown.repeat(100)
+        + too_many
+        + "ok stopped 00:00:00;00 waiting 2\n"
+  })
+}
+
 test "notices still come to a client whose bad lines get no reply" with scenarios {
   with_server(() => {
     line_up(["ann", "bo"])
@@ -403,6 +416,18 @@ test "notices still come to a client whose bad lines get no reply" with scenario
     expect receive("bo") == "granted\n"
     expect send("bo", "\n") == ""
     expect send("bo", "status\n") == "ok stopped 00:00:11;00 in-control\n"
+  })
+}
+
+test "an overlong line that gets no reply holds up no notice, and its end isn't run"
+    with scenarios {
+  with_server(() => {
+    line_up(["ann", "bo"])
+    started_ms = start_tape("edit 00:00:10;00 00:00:11;00 30", "ok prerolling 00:00:09;00")
+    expect send("ann", "\n".repeat(101) + "x".repeat(300)) == unknown.repeat(100) + too_many
+    expect receive_by("ann", started_ms, 2100ms) == "finished take 1 00:00:10;00 00:00:11;00 30\n"
+    expect send("ann", "record\n") == ""
+    expect send("ann", "status\n") == "ok stopped 00:00:11;00 in-control\n"
   })
 }
 
@@ -462,6 +487,28 @@ test "a shutdown doesn't wait for an idle client" with scenarios {
     elapsed_ms = checkpoint().at - since.at
     expect elapsed_ms < 1000
     expect receive("ann") == "bye shutting down\n"
+  })
+}
+
+test "a shutdown in an edit sends only its goodbye, and a restart begins afresh" with scenarios {
+  with_server(() => {
+    line_up(["ann", "bo"])
+    expect send("ann", "edit 00:00:10;00 00:00:10;05 0\n") == "ok recording 00:00:10;00\n"
+    expect receive("ann") == "finished take 1 00:00:10;00 00:00:10;05 5\n"
+    wait_until(start_tape("edit 01:00:00;00 01:01:00;02 0", "ok recording 01:00:00;00"), 1s)
+
+    since = checkpoint()
+    send_sigterm()
+    for name in ["ann", "bo"] {
+      reply = write_bytes(name, "", 1s)
+      expect reply.bytes() == "bye shutting down\n" and reply.is_closed()
+    }
+
+    expect since.exit_codes() == [0]
+
+    start([])
+    expect send("cy", "status\ntakes\ntake 1\n")
+      == "ok stopped 00:00:00;00 not-in-line\nok takes 0\nerror no such take\n"
   })
 }
 
@@ -738,6 +785,19 @@ test "an edit that's trimmed earlier is announced at its new OUT, and not at its
     expect receive_by("ann", started_ms, 2100ms) == "finished take 1 00:10:00;00 00:10:02;00 60\n"
     wait(2m)
     expect send("ann", "status\n") == "ok stopped 00:10:02;00 in-control\n"
+  })
+}
+
+test "an edit that replaces a trimmed one is the only one announced" with scenarios {
+  with_server(() => {
+    line_up(["ann", "bo"])
+    lines = "edit 00:00:10;00 00:00:11;00 30\ntrim +300\nedit 00:00:59;29 00:01:00;03 30\n"
+    started_ms = checkpoint().at
+    expect send("ann", lines)
+      == "ok prerolling 00:00:09;00\nok out 00:00:21;00\nok prerolling 00:00:58;29\n"
+    expect receive_by("ann", started_ms, 1100ms) == "finished take 1 00:00:59;29 00:01:00;03 2\n"
+    wait(15s)
+    expect send("ann", "takes\n") == "ok takes 1\n"
   })
 }
 

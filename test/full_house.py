@@ -1,6 +1,7 @@
 #!/usr/bin/env python3
 """Fills the built server with as many editors as it admits, and passes the deck down the line."""
 import os
+import time
 
 from editors import Editor, allow_connections, running_server
 
@@ -42,3 +43,24 @@ with running_server():
     editors[-1].expect("granted")
     editors[-1].send("status")
     editors[-1].expect("ok stopped 00:00:59;29 in-control")
+
+# Each editor is allowed 512 KB, so this has room for 32.
+os.environ["STET_MEMORY"] = "16M"
+with running_server():
+    editors = []
+    for place in range(32):
+        editor = Editor()
+        editor.send("request")
+        editor.expect(f"ok waiting {place}" if place else "ok in-control")
+        editors.append(editor)
+
+    one_too_many = Editor()
+    one_too_many.expect("bye server full")
+    assert one_too_many.receive() == ""
+
+    editors[0].close()
+    editors[1].expect("granted")
+    time.sleep(1)
+    newcomer = Editor()
+    newcomer.send("request")
+    newcomer.expect("ok waiting 31")
