@@ -1,8 +1,8 @@
 // Handles one connection: it reads each line, has the suite carry it out, and sends the reply.
 import net
-import sockets { SocketOption, Sockets }
 import tasks
 import server/listener
+import ./keepalive
 import ./protocol { BadLine }
 import ./session { Session }
 import ./suite { Standing }
@@ -13,11 +13,6 @@ const max_line_size = 256
 
 // After this many bad lines in a row, a client in line gets one more error, and then none.
 const max_bad_lines_answered = 100
-
-// A client is dropped once its machine has acknowledged nothing for this long.
-const vanish_timeout = 180s
-const first_probe_after = 60s
-const probe_interval = 10s
 
 pub const options: listener.Options = listener.Options {
   max_connections: 10_000,
@@ -136,7 +131,7 @@ pub fn handle_connection(edit connection: listener.Connection) {
   claim after session.open() returned opened { session.disconnect(opened.client) called }
   claim if succeeds or fails { session.disconnect.calls.size == 1 }
 
-  drop_if_peer_vanishes(connection.socket)
+  keepalive.drop_if_peer_vanishes(connection.socket)
   client = session.open()
   var last_told: Standing = :not_in_line
   var last_take_told = 0
@@ -246,24 +241,6 @@ fn reject_line(
   errors_in_a_row += 1
   error = if errors_in_a_row > max_bad_lines_answered { BadLine.too_many } else { problem }
   connection.send(protocol.error_line(error))
-}
-
-// Keepalive probes go only to a quiet connection. While a line such as `granted` is waiting to be
-// acknowledged, it's the user timeout that applies, and without one Linux tries for 15 minutes.
-fn drop_if_peer_vanishes(socket: net.Conn) {
-  probes = (vanish_timeout - first_probe_after).ms() / probe_interval.ms()
-  set_option(socket, :keepalive_idle, :time(first_probe_after))
-  set_option(socket, :keepalive_interval, :time(probe_interval))
-  set_option(socket, :keepalive_probes, :number(probes))
-  set_option(socket, :user_timeout, :time(vanish_timeout))
-}
-
-// A client is still served on a system that lacks the option.
-fn set_option(socket: net.Conn, option: SocketOption, value: sockets.OptionValue) {
-  if Sockets.set_option(socket, option, value) is :failed(problem)
-      and problem is not :absent | :closed {
-    Log.line("couldn't set {option.name}, so a vanished client may be dropped late: {problem}")
-  }
 }
 
 spec fn was_left_in_line() -> Bool {

@@ -2,6 +2,7 @@
 import fake_net
 import shared_state
 import sim { always }
+import sockets { Sockets }
 import test_peers { Client, PeerEvent, Step, send, with_peers }
 import ./suite { ClientId, SharedSuite }
 import ./turns { Turns }
