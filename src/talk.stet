@@ -4,9 +4,8 @@ import tasks
 import server/listener
 import ./keepalive
 import ./protocol { BadLine }
+import ./replies { Told }
 import ./session { Session }
-import ./suite { Standing }
-import ./takes { Take }
 import ./turns { Pace }
 
 const max_line_size = 256
@@ -70,24 +69,11 @@ pub fn handle_connection(edit connection: listener.Connection) {
     after Session.run returned _ { listener.Connection.read_line_or returned some(_) }
   }
 
-  // It sends only the suite's own reply, an error, or a notice that is true.
-  claim before protocol.reply_line(reply) {
-    last Session.run returned outcome and reply == outcome.reply
-  }
+  // It sends only the reply to the command that it has just run, an error, or a notice.
+  claim before Told.reply(_, _, outcome) { last Session.run returned outcome }
+  claim never uses listener.Connection.send except [Told.reply, Told.catch_up, reject_line]
 
-  claim before listener.Connection.send(_, bytes) {
-    (last protocol.reply_line returned reply and bytes == reply.bytes)
-      or (last protocol.error_line returned error and bytes == error.bytes)
-      or (last protocol.finished_line returned notice and bytes == notice.bytes)
-      or (bytes == protocol.granted_line.bytes and was_found_in_control())
-  }
-
-  claim before protocol.finished_line(announced) {
-    (last Session.finished_edit returned some(found) and announced == found)
-      or (last Session.run returned outcome and outcome.finished == announced)
-  }
-
-  // No take is announced twice.
+  // No take's `finished` line is made twice, and `Told` sends each of those lines once.
   claim before protocol.finished_line(announced) {
     protocol.finished_line(announced) never returned _
   }
@@ -133,18 +119,20 @@ pub fn handle_connection(edit connection: listener.Connection) {
 
   keepalive.drop_if_peer_vanishes(connection.socket)
   client = session.open()
-  var last_told: Standing = :not_in_line
-  var last_take_told = 0
+  var told = Told()
   var has_sent_command = false
   var errors_in_a_row = 0
   var is_in_overlong_line = false
   var pace = Pace()
   loop {
-    invariant was_left_in_line() == (last_told is not :not_in_line)
+    invariant was_left_in_line() == told.is_in_line()
     invariant has_sent_command == (Session.run called)
     invariant has_sent_command == (protocol.parse_command returned _)
     invariant has_sent_command or protocol.parse_command never failed :unknown_command
-    invariant every protocol.finished_line(told) returned _ { told.number <= last_take_told }
+    invariant every protocol.finished_line(announced) returned _ {
+      announced.number <= told.take_number
+    }
+
     invariant after Session.run returned outcome {
       outcome.after is :not_in_line
         or Session.run called
@@ -154,18 +142,10 @@ pub fn handle_connection(edit connection: listener.Connection) {
     invariant is_in_overlong_line
       or after listener.Connection.read_line_or failed _ { reject_line(problem: :too_long) called }
 
-    if is_owed_notice(last_told, client.standing()) {
-      connection.send(protocol.granted_line)
-      last_told = :in_control
-    }
-
-    if untold(client.finished_edit(), last_take_told) is some(finished) {
-      connection.send(protocol.finished_line(finished))
-      last_take_told = finished.number
-    }
+    told.catch_up(edit connection, client)
 
     // A long wait or a long recording needs no commands, and a stray key mustn't end either.
-    is_in_line = last_told is not :not_in_line
+    is_in_line = told.is_in_line()
     connection.idle_timeout = if is_in_line { forever } else { options.idle_timeout }
     connection.read_timeout = connection.idle_timeout
 
@@ -183,8 +163,7 @@ pub fn handle_connection(edit connection: listener.Connection) {
     received = connection.read_line_or(
       max_line_size,
       client.notice_due(),
-      () => is_owed_notice(last_told, client.standing())
-        or untold(client.finished_edit(), last_take_told) is not none,
+      () => told.is_behind(client),
     ) catch :too_long {
       if not is_in_line { fail listener.EndReason.too_long }
 
@@ -213,16 +192,7 @@ pub fn handle_connection(edit connection: listener.Connection) {
     has_sent_command = true
     errors_in_a_row = 0
 
-    // If control passed or an edit finished while the line was on its way, the notice goes first.
-    outcome = client.run(command)
-    if is_owed_notice(last_told, outcome.before) { connection.send(protocol.granted_line) }
-    if untold(outcome.finished, last_take_told) is some(finished) {
-      connection.send(protocol.finished_line(finished))
-      last_take_told = finished.number
-    }
-
-    connection.send(protocol.reply_line(outcome.reply))
-    last_told = outcome.after
+    told.reply(edit connection, client.run(command))
   }
 }
 
@@ -233,6 +203,10 @@ fn reject_line(
   is_in_line: Bool,
   edit errors_in_a_row: Int,
 ) {
+  claim before listener.Connection.send(_, bytes) {
+    last protocol.error_line returned error and bytes == error.bytes
+  }
+
   if not is_in_line { return connection.send(protocol.error_line(problem)) }
 
   // With no reply to push it out, what's held back would wait for the end of the paste.
@@ -245,20 +219,6 @@ fn reject_line(
 
 spec fn was_left_in_line() -> Bool {
   last Session.run returned outcome and outcome.after is not :not_in_line
-}
-
-spec fn was_found_in_control() -> Bool {
-  last Session.standing returned :in_control
-    or (last Session.run returned outcome and outcome.before is :in_control)
-}
-
-fn is_owed_notice(last_told: Standing, standing: Standing) -> Bool {
-  last_told is :waiting(_) and standing is :in_control
-}
-
-// The suite goes on reporting a finished edit until the next operation, but it's announced once.
-fn untold(finished: Take?, last_take_told: Int) -> Take? {
-  if finished is some(found) and found.number > last_take_told { found } else { none }
 }
 
 // The listener calls this whenever a connection ends, unless handle_connection returned normally.
