@@ -3,12 +3,11 @@ import net
 import tasks
 import server/listener
 import ./keepalive
+import ./lines
 import ./protocol { BadLine }
 import ./replies { Told }
 import ./session { Session }
 import ./turns { Pace }
-
-const max_line_size = 256
 
 // After this many bad lines in a row, a client in line gets one more error, and then none.
 const max_bad_lines_answered = 100
@@ -27,42 +26,18 @@ pub fn handle_connection(edit connection: listener.Connection) {
   claim session.open.calls.size <= 1
 
   // It runs nothing but what its client has just sent, so a bad line does nothing.
+  claim never uses listener.Connection.read_line_or except [lines.read_next]
+  claim never uses listener.Connection.skip except [lines.read_next]
   claim before protocol.parse_command(line) {
-    last listener.Connection.read_line_or returned some(received) and line == received
+    last lines.read_next returned received and line == received
   }
 
   claim before Session.run(_, command) { last protocol.parse_command returned command }
   claim before Session.run(_, _) {
-    after listener.Connection.read_line_or returned some(_) { protocol.parse_command called }
-  }
-
-  // No part of an overlong line is run. Nothing runs until that line has been rejected, that waits
-  // for the line's end, and whatever runs after a rejection is a later line.
-  claim before listener.Connection.read_line_or(_, max_bytes, _, _) { max_bytes == 256 }
-  claim before Session.run(_, _) {
-    after listener.Connection.read_line_or failed _ { reject_line(problem: :too_long) called }
+    after lines.read_next returned _ { protocol.parse_command called }
   }
 
   claim never uses protocol.error_line except [reject_line]
-  claim before reject_line(_, _, _, _) {
-    after listener.Connection.read_line_or failed _ {
-      listener.Connection.read_line_or returned some(_)
-    }
-  }
-
-  claim before Session.run(_, _) {
-    after reject_line returned _ { listener.Connection.read_line_or returned some(_) }
-  }
-
-  // Dropping an overlong line never drops the next one with it.
-  claim before listener.Connection.skip(reader, size) {
-    not reader.buffered().first_items(size).has('\n')
-  }
-
-  // However fast that line pours in, no reply or notice has to wait for its end.
-  claim before listener.Connection.read_line_or(_, _, _, _) {
-    after listener.Connection.read_line_or failed _ { listener.Connection.flush returned _ }
-  }
 
   // No line is run twice.
   claim before Session.run(_, _) {
@@ -122,7 +97,6 @@ pub fn handle_connection(edit connection: listener.Connection) {
   var told = Told()
   var has_sent_command = false
   var errors_in_a_row = 0
-  var is_in_overlong_line = false
   var pace = Pace()
   loop {
     invariant was_left_in_line() == told.is_in_line()
@@ -139,50 +113,11 @@ pub fn handle_connection(edit connection: listener.Connection) {
         or protocol.error_line.calls.size <= errors_in_a_row
     }
 
-    invariant is_in_overlong_line
-      or after listener.Connection.read_line_or failed _ { reject_line(problem: :too_long) called }
-
-    told.catch_up(edit connection, client)
-
-    // A long wait or a long recording needs no commands, and a stray key mustn't end either.
-    is_in_line = told.is_in_line()
-    connection.idle_timeout = if is_in_line { forever } else { options.idle_timeout }
-    connection.read_timeout = connection.idle_timeout
-
-    // A full listener would otherwise give a slow typist's connection to a newcomer.
-    connection.evict_when_full = if is_in_line { :never } else { options.evict_when_full }
-    connection.mark_idle()  // A shutdown doesn't wait for a connection that is between requests.
-
-    // A client that waits for each reply has nothing buffered, so it never waits for a turn.
-    // Nor does anyone in a shutdown, which lets in no newcomers and has little time.
-    bytes_ahead = connection.buffered_size()
-    if (bytes_ahead > 0 or is_in_overlong_line) and not listener.is_draining() {
-      pace.count_line(bytes_ahead, () => connection.flush())
-    }
-
-    received = connection.read_line_or(
-      max_line_size,
-      client.notice_due(),
-      () => told.is_behind(client),
-    ) catch :too_long {
-      if not is_in_line { fail listener.EndReason.too_long }
-
-      // This drops only what has arrived. `skip_line` would wait for the rest, and delay a notice.
-      connection.skip(connection.buffered().find_or_end('\n'))
-      connection.flush()  // A read sends what's held back only if it has to wait, and it may never.
-      is_in_overlong_line = true
-      continue
-    }
-
-    line = received else continue
-    if is_in_overlong_line {
-      reject_line(edit connection, :too_long, is_in_line, edit errors_in_a_row)
-      is_in_overlong_line = false
-      continue
-    }
-
-    command = protocol.parse_command(line) catch problem {
-      reject_line(edit connection, problem, is_in_line, edit errors_in_a_row)
+    set_patience(edit connection, told.is_in_line())
+    command = protocol.parse_command(
+      lines.read_next(edit connection, client, edit told, edit pace)
+    ) catch BadLine(problem) {
+      reject_line(edit connection, problem, told.is_in_line(), edit errors_in_a_row)
 
       // A stranger may be speaking some other protocol, but a typo mustn't disconnect an editor.
       if problem is :unknown_command and not has_sent_command { return }
@@ -194,6 +129,15 @@ pub fn handle_connection(edit connection: listener.Connection) {
 
     told.reply(edit connection, client.run(command))
   }
+}
+
+fn set_patience(edit connection: listener.Connection, is_in_line: Bool) {
+  // A long wait or a long recording needs no commands, and a stray key mustn't end either.
+  connection.idle_timeout = if is_in_line { forever } else { options.idle_timeout }
+  connection.read_timeout = connection.idle_timeout
+
+  // A full listener would otherwise give a slow typist's connection to a newcomer.
+  connection.evict_when_full = if is_in_line { :never } else { options.evict_when_full }
 }
 
 // Errors that are never read would back up, and cost a client in line its connection.
