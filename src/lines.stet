@@ -1,7 +1,7 @@
 // Waits for a client's next line, and keeps it up to date with its notices meanwhile.
-import server/listener { Connection }
+import server/listener { Connection, EndReason }
 import ./protocol { BadLine }
-import ./replies { Told }
+import ./replies { Told, has_kept_track }
 import ./session { Session }
 import ./turns { Pace }
 
@@ -34,8 +34,18 @@ pub fn read_next(
     after Connection.read_line_or failed _ { Connection.flush returned _ }
   }
 
+  // It ends the connection only for a failed read or write, or an overlong line from out of line.
+  claim if fails EndReason(_) { had_to_end((old told).is_in_line()) }
+
+  // It sends nothing but notices, and `told` keeps track of them.
+  claim never uses Connection.send except [Told.catch_up]
+  claim if succeeds or fails BadLine(_) { has_kept_track(old told, told) }
+
   var is_overlong = false
   loop {
+    invariant is_overlong == (Connection.read_line_or failed _)
+    invariant has_kept_track(old told, told)
+
     told.catch_up(edit connection, client)
     connection.mark_idle()  // A shutdown doesn't wait for a connection that is between requests.
     take_turn_if_ahead(edit connection, edit pace, is_overlong)
@@ -45,7 +55,7 @@ pub fn read_next(
       client.notice_due(),
       () => told.is_behind(client),
     ) catch :too_long {
-      if not told.is_in_line() { fail listener.EndReason.too_long }
+      if not told.is_in_line() { fail EndReason.too_long }
       drop_what_has_arrived(edit connection)
       is_overlong = true
       continue
@@ -74,4 +84,11 @@ fn drop_what_has_arrived(edit connection: Connection) {
 
   connection.skip(connection.buffered().find_or_end('\n'))
   connection.flush()  // A read sends what's held back only if it has to wait, and it may never.
+}
+
+// A read or a write has failed. For a client in line, a line that's too long doesn't count.
+pub spec fn had_to_end(is_in_line: Bool) -> Bool {
+  Connection.send failed _
+    or Connection.flush failed _
+    or any Connection.read_line_or failed reason { reason is not :too_long or not is_in_line }
 }

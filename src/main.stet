@@ -5,7 +5,10 @@
 import cli
 import net
 import tasks
-import server/listener
+import server/listener { Connection }
+import ./commands
+import ./lines
+import ./replies { Told }
 import ./session { Session }
 import ./suite { SharedSuite }
 import ./talk
@@ -24,6 +27,12 @@ claim never uses SharedSuite except [
 claim never uses session.open except [talk.handle_connection]
 claim never uses Session.run except [talk.handle_connection]
 claim never uses session.disconnect except [talk.handle_connection]
+
+// The claims of these cover every line that's read from a client, and every reply, error or notice.
+claim never uses Connection.read_line_or except [lines.read_next]
+claim never uses Connection.skip except [lines.drop_what_has_arrived]
+claim never uses lines.read_next except [commands.read_next]
+claim never uses Connection.send except [commands.read_next, Told.reply]
 
 data Options is cli.Cli {
   listen: net.Address,  // where editors connect

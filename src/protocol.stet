@@ -17,8 +17,10 @@ pub table BadLine       | message: Str {
   bad_edit_length       | "an edit runs from one frame to 12 hours"
   trim_usage            | "usage: trim +FRAMES or -FRAMES"
   take_usage            | "usage: take NUMBER"
-  too_many              | "too many bad lines"
 }
+
+// What a client in line is sent in place of a bad line's own error, before its errors stop.
+pub const too_many_errors_line = "error too many bad lines\n"
 
 // What a waiting client is sent, without asking, when control passes to it.
 pub const granted_line = "granted\n"

@@ -86,3 +86,11 @@ fn Told.is_owed_granted(self, standing: Standing) -> Bool {
 fn Told.unannounced(self, finished: Take?) -> Take? {
   if finished is some(found) and found.number > @take_number { found } else { none }
 }
+
+// `told` has kept track of the notices made since it was `earlier`, and they've moved nobody into
+// the line or out of it.
+pub spec fn has_kept_track(earlier: Told, told: Told) -> Bool {
+  told.is_in_line() == earlier.is_in_line()
+    and told.take_number >= earlier.take_number
+    and every protocol.finished_line(announced) returned _ { announced.number <= told.take_number }
+}
