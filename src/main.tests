@@ -4,16 +4,50 @@ import tasks
 import server/scenarios { checkpoint, close, send_sigterm, start, wait, write_bytes }
 import ./timecode
 
-fn with_server(scenario: fn()) {
+pub fn with_server(scenario: fn()) {
   scenarios.run(main, settings: ["--listen", "127.0.0.1:8090"], scenario)
 }
 
 // Sends text on the named connection, which stays open, and returns what arrives within a second.
-fn send(connection: Str, text: Str) -> Text {
+pub fn send(connection: Str, text: Str) -> Text {
   write_bytes(connection, text, 1s).bytes().utf8_lossy()
 }
 
-fn receive(connection: Str) -> Text { send(connection, "") }
+pub fn receive(connection: Str) -> Text { send(connection, "") }
+
+// The first of these gets control, and the rest wait in order.
+pub fn line_up(names: [Str]) {
+  for name in names { expect send(name, "request\n").starts_with("ok ") }
+}
+
+// Has Ann, who is in control, set the tape rolling, and returns when she did.
+pub fn start_tape(command: Str, reply: Str) -> Int {
+  started_ms = checkpoint().at
+  expect send("ann", "{command}\n") == "{reply}\n"
+  started_ms
+}
+
+pub fn wait_until(started_ms: Int, elapsed: Duration) { wait(time_until(started_ms, elapsed)) }
+
+// Returns what the connection has been sent by that time.
+pub fn receive_by(connection: Str, started_ms: Int, elapsed: Duration) -> Text {
+  write_bytes(connection, "", time_until(started_ms, elapsed)).bytes().utf8_lossy()
+}
+
+fn time_until(started_ms: Int, elapsed: Duration) -> Duration {
+  Duration.from_ms(started_ms - checkpoint().at) + elapsed
+}
+
+// Records for 60 frames with Ann in control and Bo waiting, and expects that `interrupt` made no
+// difference to the deck or to them.
+pub fn record_through(interrupt: fn()) {
+  line_up(["ann", "bo"])
+  started_ms = start_tape("record", "ok recording 00:00:00;00")
+  interrupt()
+  wait_until(started_ms, 2020ms)  // This is the middle of frame 60.
+  expect send("ann", "status\n") == "ok recording 00:00:02;00 in-control\n"
+  expect send("bo", "request\n") == "ok waiting 1\n"
+}
 
 test "the first to ask gets control, and the others line up" with scenarios {
   with_server(() => {
@@ -32,10 +66,6 @@ test "clients that ask at once each get a different place" with scenarios {
     replies = simulate(only: [], () => tasks.map_index(3, i => send("client-{i}", "request\n")))
     expect replies.sorted() == ["ok in-control\n", "ok waiting 1\n", "ok waiting 2\n"]
   })
-}
-
-fn line_up(names: [Str]) {
-  for name in names { expect send(name, "request\n").starts_with("ok ") }
 }
 
 test "a release passes control on, and asking again goes to the back" with scenarios {
@@ -97,14 +127,13 @@ test "a silent client keeps its control or its place, but an onlooker is dropped
 test "a stray key doesn't end a recording" with scenarios {
   with_server(() => {
     line_up(["ann", "bo"])
-    started_ms = checkpoint().at
-    expect send("ann", "record\n") == "ok recording 00:00:00;00\n"
+    started_ms = start_tape("record", "ok recording 00:00:00;00")
     expect send("ann", " ") == ""
     wait(10m)
     expect receive("ann") == "" and receive("bo") == ""
     expect send("bo", "status\n").words().list() is ["ok", "recording", _, "waiting", "1"]
 
-    wait(Duration.from_ms(started_ms + 610_020 - checkpoint().at))  // This is in frame 18,282.
+    wait_until(started_ms, 610_020ms)  // This is in frame 18,282.
     expect send("ann", "stop\n") == "ok stopped 00:10:10;00\n"
   })
 }
@@ -144,18 +173,6 @@ test "a typo costs nobody their control or their place" with scenarios {
     expect send("ann", "relaese\nrequest\n") == "error unknown command\nok in-control\n"
     expect send("bo", "\nrequest\n") == "error unknown command\nok waiting 1\n"
   })
-}
-
-// Records for 60 frames with Ann in control and Bo waiting, and expects that `interrupt` made no
-// difference to the deck or to them.
-fn record_through(interrupt: fn()) {
-  line_up(["ann", "bo"])
-  started_ms = checkpoint().at
-  expect send("ann", "record\n") == "ok recording 00:00:00;00\n"
-  interrupt()
-  wait(Duration.from_ms(started_ms + 2020 - checkpoint().at))  // This is the middle of frame 60.
-  expect send("ann", "status\n") == "ok recording 00:00:02;00 in-control\n"
-  expect send("bo", "request\n") == "ok waiting 1\n"
 }
 
 test "a bad line doesn't disturb a recording, whoever sends it" with scenarios {
@@ -247,14 +264,13 @@ test "the deck rolls until its controller leaves, and then stops where it is" wi
   with_server(() => {
     line_up(["ann", "bo"])
     expect send("ann", "cue 01:01:00;02 30\n") == "ok cued 01:00:59;00\n"
-    started_ms = checkpoint().at
-    expect send("ann", "{command}\n") == "ok {mode} 01:00:59;00\n"
+    started_ms = start_tape(command, "ok {mode} 01:00:59;00")
 
     // Someone else's coming and going doesn't stop it.
     expect send("cy", "request\nrelease\n") == "ok waiting 2\nok not-in-line\n"
     close("cy")
 
-    wait(Duration.from_ms(started_ms + 2020 - checkpoint().at))  // This is the middle of frame 60.
+    wait_until(started_ms, 2020ms)  // This is the middle of frame 60.
     if does_disconnect { close("ann") } else { _ = send("ann", "release\n") }
     expect receive("bo") == "granted\n"
     wait(10s)
@@ -512,16 +528,27 @@ test "a shutdown in an edit sends only its goodbye, and a restart begins afresh"
   })
 }
 
-test "a controller that stops reading loses control for its commands, but not for its bad lines"
-    with scenarios {
-  (size, notice) = each((6, "granted\n"), (257, ""))
+test "a controller that leaves the replies to its commands unread loses control" with scenarios {
   with_server(() => {
-    line_up(["ann", "bo"])
-    _ = write_bytes("ann", "{"status".pad_end(size)}\n".repeat(8000), 0s)
-    expect send("bo", "request\n") == "ok waiting 1\n"
-    wait(5m)
-    expect receive("bo") == notice
+    send_and_stop_reading("status")
+    expect receive("bo") == "granted\n"
   })
+}
+
+test "a controller that leaves the errors for its overlong lines unread keeps control"
+    with scenarios {
+  with_server(() => {
+    send_and_stop_reading("status".pad_end(257))
+    expect receive("bo") == ""
+  })
+}
+
+// With Bo next in line, Ann sends the line 8,000 times, and reads nothing for five minutes.
+fn send_and_stop_reading(line: Str) {
+  line_up(["ann", "bo"])
+  _ = write_bytes("ann", "{line}\n".repeat(8000), 0s)
+  expect send("bo", "request\n") == "ok waiting 1\n"
+  wait(5m)
 }
 
 // Each round has three different replies, so one that's lost or out of order shows.
@@ -557,24 +584,6 @@ test "whatever fails, the deck is stopped and free once its editors have gone" w
     expect send("ann", "request\n") == "ok in-control\n"
     expect send("ann", "status\n").starts_with("ok stopped ")
   })
-}
-
-// Has Ann, who is in control, set the tape rolling, and returns when she did.
-fn start_tape(command: Str, reply: Str) -> Int {
-  started_ms = checkpoint().at
-  expect send("ann", "{command}\n") == "{reply}\n"
-  started_ms
-}
-
-fn wait_until(started_ms: Int, elapsed: Duration) {
-  wait(Duration.from_ms(started_ms - checkpoint().at) + elapsed)
-}
-
-// Returns what the connection has been sent by that time.
-fn receive_by(connection: Str, started_ms: Int, elapsed: Duration) -> Text {
-  write_bytes(connection, "", Duration.from_ms(started_ms - checkpoint().at) + elapsed)
-    .bytes()
-    .utf8_lossy()
 }
 
 test "a recording is logged once, when it ends, however it ends" with scenarios {
