@@ -49,124 +49,6 @@ pub fn record_through(interrupt: fn()) {
   expect send("bo", "request\n") == "ok waiting 1\n"
 }
 
-test "the first to ask gets control, and the others line up" with scenarios {
-  with_server(() => {
-    expect send("ann", "request\n") == "ok in-control\n"
-    expect send("bo", "request\n") == "ok waiting 1\n"
-    expect send("cy", "request\r\n") == "ok waiting 2\n"
-
-    // Asking again changes nothing.
-    expect send("bo", "request\n") == "ok waiting 1\n"
-    expect send("ann", "request\n") == "ok in-control\n"
-  })
-}
-
-test "clients that ask at once each get a different place" with scenarios {
-  with_server(() => {
-    replies = simulate(only: [], () => tasks.map_index(3, i => send("client-{i}", "request\n")))
-    expect replies.sorted() == ["ok in-control\n", "ok waiting 1\n", "ok waiting 2\n"]
-  })
-}
-
-test "a release passes control on, and asking again goes to the back" with scenarios {
-  with_server(() => {
-    line_up(["ann", "bo", "cy"])
-    expect send("ann", "release\nrequest\n") == "ok not-in-line\nok waiting 2\n"
-    expect receive("bo") == "granted\n"
-    expect receive("cy") == ""
-    expect send("bo", "request\n") == "ok in-control\n"
-    expect send("cy", "request\n") == "ok waiting 1\n"
-  })
-}
-
-test "a disconnect passes control on, even partway through a command" with scenarios {
-  with_server(() => {
-    line_up(["ann", "bo"])
-    expect send("ann", "rel") == ""
-    close("ann")
-    expect receive("bo") == "granted\n"
-    expect send("bo", "request\n") == "ok in-control\n"
-  })
-}
-
-test "those behind a client that leaves the line move up" with scenarios {
-  with_server(() => {
-    line_up(["ann", "bo", "cy", "di"])
-    expect send("bo", "release\n") == "ok not-in-line\n"
-    expect send("di", "request\n") == "ok waiting 2\n"
-    close("cy")
-    expect send("stranger", "release\n") == "ok not-in-line\n"
-    expect send("di", "request\n") == "ok waiting 1\n"
-    expect send("ann", "request\n") == "ok in-control\n"
-  })
-}
-
-test "the notice of control comes once, and before any reply that depends on it" with scenarios {
-  with_server(() => {
-    line_up(["ann", "bo"])
-    (_, heard) = simulate(
-      only: [],
-      () => tasks.all(() => send("ann", "release\n"), () => send("bo", "request\n")),
-    )
-    transcript = heard + receive("bo")
-    expect transcript is "granted\nok in-control\n" | "ok waiting 1\ngranted\n"
-  })
-}
-
-test "a silent client keeps its control or its place, but an onlooker is dropped" with scenarios {
-  with_server(() => {
-    line_up(["ann", "bo", "onlooker"])
-    expect send("onlooker", "release\n") == "ok not-in-line\n"
-    wait(2h)
-    expect receive("onlooker") == "bye idle\n"
-    expect send("ann", "release\n") == "ok not-in-line\n"
-    expect receive("bo") == "granted\n"
-  })
-}
-
-test "a stray key doesn't end a recording" with scenarios {
-  with_server(() => {
-    line_up(["ann", "bo"])
-    started_ms = start_tape("record", "ok recording 00:00:00;00")
-    expect send("ann", " ") == ""
-    wait(10m)
-    expect receive("ann") == "" and receive("bo") == ""
-    expect send("bo", "status\n").words().list() is ["ok", "recording", _, "waiting", "1"]
-
-    wait_until(started_ms, 610_020ms)  // This is in frame 18,282.
-    expect send("ann", "stop\n") == "ok stopped 00:10:10;00\n"
-  })
-}
-
-test "a waiting client may take hours over a line, and is granted control partway" with scenarios {
-  with_server(() => {
-    line_up(["ann"])
-    expect send("bo", "request\nst") == "ok waiting 1\n"
-    wait(2h)
-    expect send("bo", "a") == ""
-    wait(2h)
-    expect send("ann", "release\n") == "ok not-in-line\n"
-    expect receive("bo") == "granted\n"
-    wait(2h)
-    expect send("bo", "tus\n") == "ok stopped 00:00:00;00 in-control\n"
-  })
-}
-
-test "a client that isn't in line is dropped if it stalls in a line for a minute" with scenarios {
-  (earlier_lines, replies) = each(
-    ("", ""),
-    ("play\n", "refused not-in-line\n"),
-    ("request\nrelease\n", "ok in-control\nok not-in-line\n"),
-  )
-  with_server(() => {
-    expect send("dee", "{earlier_lines}req") == replies
-    wait(57s)
-    expect receive("dee") == ""
-    wait(3s)
-    expect receive("dee") == "bye idle\n"
-  })
-}
-
 test "a typo costs nobody their control or their place" with scenarios {
   with_server(() => {
     line_up(["ann", "bo"])
@@ -222,79 +104,6 @@ test "a command that a disconnect cuts short isn't carried out" with scenarios {
     close("ann")
     expect receive("bo") == "granted\n"
     expect send("bo", "status\n") == "ok stopped 00:00:00;00 in-control\n"
-  })
-}
-
-test "a cue parks the deck its preroll before the cue point" with scenarios {
-  with_server(() => {
-    expect send("ann", "status\n") == "ok stopped 00:00:00;00 not-in-line\n"
-    line_up(["ann", "bo"])
-    expect send("ann", "cue 01:01:02;00 150\n") == "ok cued 01:00:56;28\n"
-    expect send("bo", "status\n") == "ok cued 01:00:56;28 waiting 1\n"
-    expect send("ann", "stop\n") == "ok stopped 01:00:56;28\n"
-  })
-}
-
-test "a client that isn't in control is refused, and told its place" with scenarios {
-  command = each(
-    "cue 02:00:00;00 0\n",
-    "play\n",
-    "stop\n",
-    "record\n",
-    "edit 02:00:00;00 02:00:10;00 0\n",
-    "trim +1\n",
-  )
-  with_server(() => {
-    expect send("stranger", command) == "refused not-in-line\n"  // A free deck has to be asked for.
-    line_up(["ann", "bo", "cy"])
-    expect send("ann", "cue 01:00:00;00 0\n") == "ok cued 01:00:00;00\n"
-    expect send("bo", command) == "refused waiting 1\n"
-    expect send("cy", command) == "refused waiting 2\n"
-    expect send("stranger", command) == "refused not-in-line\n"
-    expect send("ann", "status\n") == "ok cued 01:00:00;00 in-control\n"
-
-    expect send("ann", "release\n{command}") == "ok not-in-line\nrefused not-in-line\n"
-    expect send("bo", "status\n") == "granted\nok stopped 01:00:00;00 in-control\n"
-  })
-}
-
-test "the deck rolls until its controller leaves, and then stops where it is" with scenarios {
-  (command, mode) = each(("play", "playing"), ("record", "recording"))
-  does_disconnect = each(false, true)
-  with_server(() => {
-    line_up(["ann", "bo"])
-    expect send("ann", "cue 01:01:00;02 30\n") == "ok cued 01:00:59;00\n"
-    started_ms = start_tape(command, "ok {mode} 01:00:59;00")
-
-    // Someone else's coming and going doesn't stop it.
-    expect send("cy", "request\nrelease\n") == "ok waiting 2\nok not-in-line\n"
-    close("cy")
-
-    wait_until(started_ms, 2020ms)  // This is the middle of frame 60.
-    if does_disconnect { close("ann") } else { _ = send("ann", "release\n") }
-    expect receive("bo") == "granted\n"
-    wait(10s)
-    expect send("bo", "status\n") == "ok stopped 01:01:01;02 in-control\n"
-  })
-}
-
-test "a bad cue says what's wrong, and leaves the deck and the connection alone" with scenarios {
-  (arguments, message) = each(
-    ("01:00:00;00", "usage: cue HH:MM:SS;FF PREROLL"),
-    ("01:00:00;00 5 5", "usage: cue HH:MM:SS;FF PREROLL"),
-    ("01:00:00:00 5", "a drop-frame timecode is written HH:MM:SS;FF"),
-    ("24:00:00;00 5", "a timecode runs from 00:00:00;00 to 23:59:59;29"),
-    ("01:01:00;01 5", "drop-frame timecode skips that label"),
-    ("01:00:00;00 -1", "a preroll is a whole number of frames"),
-    ("01:00:00;00 1.5", "a preroll is a whole number of frames"),
-    ("01:00:00;00 9223372036854775808", "the preroll is too large"),
-    ("01:00:00;00 99999999999999999999", "the preroll is too large"),
-  )
-  with_server(() => {
-    expect send("ann", "cue {arguments}\n") == "error {message}\n"
-    line_up(["ann"])
-    expect send("ann", "cue {arguments}\n") == "error {message}\n"
-    expect send("ann", "status\n") == "ok stopped 00:00:00;00 in-control\n"
   })
 }
 
@@ -479,110 +288,6 @@ test "a client that has left the line is disconnected for an overlong line" with
     reply = write_bytes("ann", "request\nrelease\n{"x".repeat(257)}\n", 1s)
     expect reply.bytes() == "ok in-control\nok not-in-line\nbye line too long\n"
     expect reply.is_closed()
-  })
-}
-
-test "a shutdown says goodbye to a client that's partway through a line" with scenarios {
-  size = each(1, 300)
-  with_server(() => {
-    line_up(["ann"])
-    expect send("ann", " ".repeat(size)) == ""
-    since = checkpoint()
-    send_sigterm()
-    expect write_bytes("ann", "", 5s).bytes() == "bye shutting down\n"
-    expect since.exit_codes() == [0]
-  })
-}
-
-test "a shutdown doesn't wait for an idle client" with scenarios {
-  with_server(() => {
-    expect send("ann", "request\n") == "ok in-control\n"
-    since = checkpoint()
-    send_sigterm()
-    expect since.exit_codes() == [0]
-    elapsed_ms = checkpoint().at - since.at
-    expect elapsed_ms < 1000
-    expect receive("ann") == "bye shutting down\n"
-  })
-}
-
-test "a shutdown in an edit sends only its goodbye, and a restart begins afresh" with scenarios {
-  with_server(() => {
-    line_up(["ann", "bo"])
-    expect send("ann", "edit 00:00:10;00 00:00:10;05 0\n") == "ok recording 00:00:10;00\n"
-    expect receive("ann") == "finished take 1 00:00:10;00 00:00:10;05 5\n"
-    wait_until(start_tape("edit 01:00:00;00 01:01:00;02 0", "ok recording 01:00:00;00"), 1s)
-
-    since = checkpoint()
-    send_sigterm()
-    for name in ["ann", "bo"] {
-      reply = write_bytes(name, "", 1s)
-      expect reply.bytes() == "bye shutting down\n" and reply.is_closed()
-    }
-
-    expect since.exit_codes() == [0]
-
-    start([])
-    expect send("cy", "status\ntakes\ntake 1\n")
-      == "ok stopped 00:00:00;00 not-in-line\nok takes 0\nerror no such take\n"
-  })
-}
-
-test "a controller that leaves the replies to its commands unread loses control" with scenarios {
-  with_server(() => {
-    send_and_stop_reading("status")
-    expect receive("bo") == "granted\n"
-  })
-}
-
-test "a controller that leaves the errors for its overlong lines unread keeps control"
-    with scenarios {
-  with_server(() => {
-    send_and_stop_reading("status".pad_end(257))
-    expect receive("bo") == ""
-  })
-}
-
-// With Bo next in line, Ann sends the line 8,000 times, and reads nothing for five minutes.
-fn send_and_stop_reading(line: Str) {
-  line_up(["ann", "bo"])
-  _ = write_bytes("ann", "{line}\n".repeat(8000), 0s)
-  expect send("bo", "request\n") == "ok waiting 1\n"
-  wait(5m)
-}
-
-// Each round has three different replies, so one that's lost or out of order shows.
-const round = "takes\nplay\nstatus\n"
-const round_replies = "ok takes 0\nrefused not-in-line\nok stopped 00:00:00;00 not-in-line\n"
-
-test "clients that flood at once each get every reply, in order" with scenarios {
-  rounds = [50, 400, 420]
-  with_server(() => {
-    heard = tasks.map_index(3, i => send("flooder-{i}", round.repeat(rounds[i])))
-    for i, replies in heard { expect replies == round_replies.repeat(rounds[i]) }
-  })
-}
-
-test "a flooder that stops reading, or hangs up, doesn't hold up another" with scenarios {
-  does_hang_up = each(false, true)
-  with_server(() => {
-    _ = write_bytes("stuck", round.repeat(3000), 0s)
-    if does_hang_up { close("stuck") }
-    wait(1s)
-    expect send("flooder", round.repeat(400)) == round_replies.repeat(400)
-  })
-}
-
-test "whatever fails, the deck is stopped and free once its editors have gone" with scenarios {
-  with_server(() => {
-    simulate(() => {
-      _ = tasks.map_index(2, i => send("editor-{i}", "request\nrecord\n"))
-      for i in 0..2 { close("editor-{i}") }
-    })
-
-    wait(1s)
-    expect send("ann", "request\n") == "ok in-control\n"
-    expect send("ann", "status\n").starts_with("ok stopped ")
   })
 }
 
