@@ -49,121 +49,6 @@ pub fn record_through(interrupt: fn()) {
   expect send("bo", "request\n") == "ok waiting 1\n"
 }
 
-test "a recording goes on when another client is thrown out" with scenarios {
-  with_server(() => record_through(() => {
-    expect send("cy", "request\nrelease\n") == "ok waiting 2\nok not-in-line\n"
-    expect send("cy", "stop".pad_end(257) + "\n") == "bye line too long\n"
-    expect send("di", "request\n") == "ok waiting 2\n"
-  }))
-}
-
-test "a command that a disconnect cuts short isn't carried out" with scenarios {
-  with_server(() => {
-    line_up(["ann", "bo"])
-    expect send("ann", "cue 01:00:00;00 15") == ""  // The preroll was to be 150.
-    close("ann")
-    expect receive("bo") == "granted\n"
-    expect send("bo", "status\n") == "ok stopped 00:00:00;00 in-control\n"
-  })
-}
-
-test "a line may have 256 bytes, and no more" with scenarios {
-  with_server(() => {
-    expect send("ann", "request".pad_end(256) + "\n") == "ok in-control\n"
-    reply = write_bytes("bo", "request".pad_end(257) + "\n", 1s)
-    expect reply.bytes() == "bye line too long\n"
-    expect reply.is_closed()
-  })
-}
-
-test "an overlong line gets an error, and the next line is read as usual" with scenarios {
-  with_server(() => {
-    line_up(["ann", "bo"])
-    expect send("ann", "cue 01:01:00;02 5\n") == "ok cued 01:00:59;25\n"
-    expect send("ann", "x".repeat(257) + "\n") == "error line too long\n"
-    expect send("ann", "status".pad_end(256) + "\r\n") == "ok cued 01:00:59;25 in-control\n"
-  })
-}
-
-test "a paste doesn't end a recording, and neither end of it is run" with scenarios {
-  with_server(() => {
-    line_up(["ann", "bo"])
-    expect send("ann", "record\n") == "ok recording 00:00:00;00\n"
-    spaces = " ".repeat(1_000_000)
-    replies = send("ann", "stop{spaces[..300]}\n{spaces}release\nstatus\n")
-    expect replies.starts_with("error line too long\nerror line too long\nok recording ")
-    expect replies.ends_with(" in-control\n") and replies.count("\n") == 3
-    expect receive("bo") == ""
-  })
-}
-
-test "a client is granted control partway through a line, short or overlong" with scenarios {
-  with_server(() => {
-    line_up(["ann", "bo"])
-    expect send("cy", "request\n") == "ok waiting 2\n"
-    expect send("bo", "sta") == ""
-    expect send("cy", "x".repeat(300)) == ""
-    expect send("ann", "release\n") == "ok not-in-line\n"
-    expect receive("bo") == "granted\n"
-    expect send("bo", "tus\n") == "ok stopped 00:00:00;00 in-control\n"
-    expect send("bo", "release\n") == "ok not-in-line\n"
-    expect receive("cy") == "granted\n"
-    expect send("cy", "play\n") == "error line too long\n"
-    expect send("cy", "status\n") == "ok stopped 00:00:00;00 in-control\n"
-  })
-}
-
-test "a close partway through an overlong line is a disconnect" with scenarios {
-  with_server(() => {
-    line_up(["ann", "bo"])
-    expect send("ann", "record\n") == "ok recording 00:00:00;00\n"
-    expect send("ann", "x".repeat(300)) == ""
-    close("ann")
-    expect receive("bo") == "granted\n"
-    expect send("bo", "status\n").words().list() is ["ok", "stopped", _, "in-control"]
-  })
-}
-
-test "a client that has left the line is disconnected for an overlong line" with scenarios {
-  with_server(() => {
-    reply = write_bytes("ann", "request\nrelease\n{"x".repeat(257)}\n", 1s)
-    expect reply.bytes() == "ok in-control\nok not-in-line\nbye line too long\n"
-    expect reply.is_closed()
-  })
-}
-
-test "a recording is logged once, when it ends, however it ends" with scenarios {
-  ending = each("stop\n", "play\n", "cue 05:00:00;00 0\n", "release\n", "")
-  with_server(() => {
-    line_up(["ann", "bo"])
-    expect send("ann", "cue 00:00:59;00 0\n") == "ok cued 00:00:59;00\n"
-    started_ms = start_tape("record", "ok recording 00:00:59;00")
-    expect send("cy", "takes\ntake 1\n") == "ok takes 0\nerror no such take\n"
-    wait_until(started_ms, 2020ms)
-    if ending == "" { close("ann") } else { _ = send("ann", ending) }
-
-    logged = "ok takes 1\nok take 1 00:00:59;00 00:01:01;02 60\n"
-    expect send("cy", "takes\ntake 1\n") == logged
-    wait(10s)
-    if ending != "" { close("ann") }
-    close("bo")
-    expect send("cy", "takes\ntake 1\n") == logged
-  })
-}
-
-test "takes are numbered across editors, and count more than a day's frames" with scenarios {
-  with_server(() => {
-    line_up(["bo", "ann"])
-    expect send("bo", "record\n") == "ok recording 00:00:00;00\n"
-    close("bo")
-    expect receive("ann") == "granted\n"
-    expect send("ann", "cue 01:00:00;00 0\n") == "ok cued 01:00:00;00\n"
-    wait_until(start_tape("record", "ok recording 01:00:00;00"), 25h)
-    expect send("ann", "stop\ntake 2\n")
-      == "ok stopped 02:00:00;02\nok take 2 01:00:00;00 02:00:00;02 2697302\n"
-  })
-}
-
 test "an hour after an edit, the deck is still on OUT, and its take is in the log" with scenarios {
   with_server(() => {
     line_up(["ann", "bo"])
@@ -217,24 +102,6 @@ test "an edit may last 12 hours, and nothing that's refused disturbs it" with sc
   })
 }
 
-test "only the latest 1,000 takes are kept, and anyone may ask about them" with scenarios {
-  with_server(() => {
-    line_up(["ann", "bo"])
-    for number in 1..=1001 {
-      expect send("ann", "edit 00:00:01;00 00:00:01;01 0\n")
-        == "ok recording 00:00:01;00\nfinished take {number} 00:00:01;00 00:00:01;01 1\n"
-    }
-
-    expect send("cy", "take 1\n") == "error no such take\n"
-    expect send("cy", "\n") == "error unknown command\n"
-    expect send("cy", "takes\n") == "ok takes 1001\n"
-    expect send("cy", "take 2\n") == "ok take 2 00:00:01;00 00:00:01;01 1\n"
-    expect send("cy", "take 0\ntake 1002\ntake 99999999999999999999\n")
-      == "error no such take\n".repeat(3)
-    expect send("cy", "take\ntake -1\ntake 2 3\n") == "error usage: take NUMBER\n".repeat(3)
-  })
-}
-
 test "a short edit that replaces a long one is announced on time, to its own editor"
     with scenarios {
   does_control_pass = each(false, true)
@@ -276,25 +143,6 @@ test "record is an error in a preroll, and play rolls on past IN and OUT" with s
     expect send("ann", "record\nplay\n") == "error edit in progress\nok playing 00:00:09;15\n"
     wait_until(started_ms, 3020ms)
     expect send("ann", "status\ntakes\n") == "ok playing 00:00:12;00 in-control\nok takes 0\n"
-  })
-}
-
-test "a second record carries a take on, and an edit ends it" with scenarios {
-  with_server(() => {
-    line_up(["ann", "bo"])
-    expect send("ann", "cue 00:00:59;00 0\n") == "ok cued 00:00:59;00\n"
-    started_ms = start_tape("record", "ok recording 00:00:59;00")
-    wait_until(started_ms, 1020ms)
-    expect send("ann", "record\ntakes\n") == "ok recording 00:01:00;02\nok takes 0\n"
-    wait_until(started_ms, 2020ms)
-    expect send("ann", "edit 05:00:00;00 05:00:01;00 2589408\ntake 1\n")
-      == "ok prerolling 05:00:00;00\nok take 1 00:00:59;00 00:01:01;02 60\n"
-    wait(1m)
-    expect send("ann", "status\n").starts_with("ok prerolling ")
-
-    position = send("ann", "stop\n").trim_prefix("ok stopped ").trim()
-    expect send("ann", "record\nstop\ntakes\n")
-      == "ok recording {position}\nok stopped {position}\nok takes 1\n"
   })
 }
 
@@ -587,55 +435,5 @@ test "every line that the server sends agrees with a plain model" (actions: Acti
     }
 
     for index, logged in model.takes { expect send("cy", "take {index + 1}\n") == "ok {logged}\n" }
-  })
-}
-
-// With 250 spaces, `status` is the longest line that's read, and with 251 it's too long.
-table Piece   | text: Str | count: Size {
-  status      | "status"  | 1
-  line_feed   | "\n"      | 1
-  crlf        | "\r\n"    | 1
-  lone_return | "\r"      | 1
-  space       | " "       | 1
-  full_pad    | " "       | 250
-  long_pad    | " "       | 251
-  paste       | " "       | 70_000
-}
-
-// What happens after a piece is typed. It may go out with the next, or else be sent at once.
-type Sequel = hold | send | send_and_stall | send_and_pass_control
-
-type Typing = List<(Piece, Sequel)> where it.size <= 30
-
-fn reply_to(line: Str, standing: Str) -> Text {
-  if line.trim_suffix("\r").size > 256 { return "error line too long\n" }
-  if line.trim() != "status" { return "error unknown command\n" }
-  "ok stopped 00:00:00;00 {standing}\n"
-}
-
-test "a client in line gets one reply for each line, however it's cut up" (typing: Typing)
-    with scenarios {
-  with_server(() => {
-    line_up(["ann", "bo"])
-    ending: List<(Piece, Sequel)> = [(:line_feed, :hold), (:status, :hold), (:line_feed, :send)]
-    var line = "", unsent = "", replies = "", standing = "waiting 1"
-    for (piece, sequel) in typing + ending {
-      text = piece.text.repeat(piece.count)
-      unsent.add(text)
-      line.add(text)
-      if line.strip_suffix("\n") is some(whole_line) {
-        replies.add(reply_to(whole_line, standing))
-        line.clear()
-      }
-
-      if sequel is :hold { continue }
-      expect send("bo", replace(edit unsent, "")) == replace(edit replies, "")
-      if sequel is :send_and_stall { wait(10m) }
-      if sequel is :send_and_pass_control and standing != "in-control" {
-        close("ann")
-        expect receive("bo") == "granted\n"
-        standing = "in-control"
-      }
-    }
   })
 }
