@@ -1,5 +1,8 @@
 # Notes
 
+## Open questions
+- Should a flooder still count as flooding when the delay was the server's own? Today any turn that takes a quarter of a second counts as slowing down. So if a flood begins while the server's machine is very busy, many flooders rejoin the queue for short bursts, and another client's burst of 500 lines can take up to three seconds instead of about 20 ms. A client that waits for each reply isn't affected.
+
 ## Rules that must always hold
 1. Nothing that I send changes the deck unless I'm in control. I'm refused, and told my place in line.
 2. Nobody who asked for control after me gets it before me, near ties and stalls apart, even while 1,000 other clients flood the server. Nobody else can take away my control or my place.

@@ -161,7 +161,7 @@ The count of connections is checked for overflow at run time, so after 2^63 of t
 - That `finished` is always sent when an edit reaches OUT, trimmed or not, just once, within a frame, even partway through a line, and before the reply to any later command. slow/long_edit.py times a two-minute edit on the real clock, so it's run by hand.
 - That the longest edit that can be typed is exactly 12 hours.
 - That each of the first 101 bad lines in a row gets just one reply, even if it's overlong, and that the line after it is read as usual.
-- That a paste whose errors are never read doesn't end a connection, or hold up a notice. slow/paste.py waits 200 seconds for the real timers, so it's run by hand. A client that has shrunk its receive buffer to under 8 KB may have no room for the 101 errors, and is then dropped as if it had vanished.
+- That a paste whose errors are never read doesn't end a connection, or hold up a notice. slow/unread_errors.py waits 200 seconds for the real timers, so it's run by hand. A client that has shrunk its receive buffer to under 8 KB may have no room for the 101 errors, and is then dropped as if it had vanished.
 - That a line which goes on and on can't use up the memory, or keep other editors from being answered.
 - That a close or a reset is noticed, and that a line which it cuts short isn't run.
 - Timeouts, limits, a full server and shutting down.

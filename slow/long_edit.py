@@ -7,7 +7,7 @@ It takes two minutes, on an otherwise idle machine:
 """
 import time
 
-from editors import Editor, running_server
+from harness import Editor, running_server
 
 LENGTH = 120.12
 FRAME = 0.033

@@ -1,28 +1,17 @@
 #!/usr/bin/env python3
 """Makes edits on the built server, by the real clock, while it's stalled, busy or short of memory."""
-import os
 import signal
 import socket
-import tempfile
 import threading
 import time
 
-from editors import Editor, running_server
+from harness import Editor, line_up, running_server
 
 ASKERS = 20
 
-os.environ["STET_MEMORY"] = "32M"
-
-
-def controller():
-    ann = Editor()
-    ann.send("request")
-    ann.expect("ok in-control")
-    return ann
-
 
 def stalled_server_records_just_the_edit(server):
-    ann = controller()
+    [ann] = line_up(1)
     ann.send("edit 01:01:00;02 01:01:00;17 15")
     ann.expect("ok prerolling 01:00:59;15")
 
@@ -36,7 +25,7 @@ def stalled_server_records_just_the_edit(server):
 
 
 def largest_edit_leaves_the_timer_working(_server):
-    ann = controller()
+    [ann] = line_up(1)
     ann.send("edit 00:00:00;00 12:00:00;00 9223372036854775807")
     ann.expect("ok prerolling 01:37:44;01")
     time.sleep(0.1)
@@ -46,7 +35,7 @@ def largest_edit_leaves_the_timer_working(_server):
 
 
 def stalled_server_reads_trims_too_late(server):
-    ann = controller()
+    [ann] = line_up(1)
     ann.send("edit 00:00:10;00 00:01:10;02 0")
     ann.expect("ok recording 00:00:10;00")
 
@@ -60,7 +49,7 @@ def stalled_server_reads_trims_too_late(server):
 
 
 def largest_trims_and_a_flood_of_them_add_up(_server):
-    ann = controller()
+    [ann] = line_up(1)
     ann.send("edit 00:00:00;00 12:00:00;00 9223372036854775807")
     ann.expect("ok prerolling 01:37:44;01")
     for frames in ["+1", "+9223372036854775807", "-9223372036854775808", "+" + "9" * 250]:
@@ -82,7 +71,7 @@ def largest_trims_and_a_flood_of_them_add_up(_server):
 
 
 def notice_comes_while_pasting(text, errors):
-    ann = controller()
+    [ann] = line_up(1)
     is_over = threading.Event()
 
     def paste():
@@ -113,7 +102,7 @@ def notice_comes_while_bad_lines_pour_in(_server):
 
 # This takes 35 seconds, since no take is shorter than a frame.
 def full_log_outlasts_a_flood_of_questions(_server):
-    ann = controller()
+    [ann] = line_up(1)
 
     def make_take(number):
         ann.send("edit 00:00:01;00 00:00:01;01 0")
@@ -147,10 +136,6 @@ for check in [
     notice_comes_while_bad_lines_pour_in,
     full_log_outlasts_a_flood_of_questions,
 ]:
-    with tempfile.TemporaryFile("w+") as log:
-        with running_server(log) as server:
-            check(server)
-
-        log.seek(0)
-        stops = [line for line in log if line.startswith("task stopped")]
-        assert not stops, f"in {check.__name__}, {stops[0]}"
+    print(check.__name__, flush=True)
+    with running_server(memory="32M") as server:
+        check(server)

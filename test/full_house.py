@@ -1,24 +1,14 @@
 #!/usr/bin/env python3
 """Fills the built server with as many editors as it admits, and passes the deck down the line."""
-import os
 import time
 
-from editors import Editor, allow_connections, running_server
+from harness import Editor, allow_connections, line_up, running_server
 
 EDITORS = 10_000
 
-# The server admits fewer under a lower limit, though these editors use only about 140 MB.
-os.environ["STET_MEMORY"] = "5G"
 
-allow_connections(EDITORS)
-with running_server():
-    editors = []
-    for place in range(EDITORS):
-        editor = Editor()
-        editor.send("request")
-        editor.expect(f"ok waiting {place}" if place else "ok in-control")
-        editors.append(editor)
-
+def deck_passes_down_the_longest_line():
+    editors = line_up(EDITORS)
     Editor().expect("bye server full")
     editors[-1].send("record")
     editors[-1].expect(f"refused waiting {EDITORS - 1}")
@@ -44,16 +34,9 @@ with running_server():
     editors[-1].send("status")
     editors[-1].expect("ok stopped 00:00:59;29 in-control")
 
-# Each editor is allowed 512 KB, so this has room for 32.
-os.environ["STET_MEMORY"] = "16M"
-with running_server():
-    editors = []
-    for place in range(32):
-        editor = Editor()
-        editor.send("request")
-        editor.expect(f"ok waiting {place}" if place else "ok in-control")
-        editors.append(editor)
 
+def little_memory_admits_fewer_until_one_leaves():
+    editors = line_up(32)
     one_too_many = Editor()
     one_too_many.expect("bye server full")
     assert one_too_many.receive() == ""
@@ -64,3 +47,12 @@ with running_server():
     newcomer = Editor()
     newcomer.send("request")
     newcomer.expect("ok waiting 31")
+
+
+allow_connections(EDITORS)
+
+# The server admits one editor for each 512 KB, though these 10,000 use only about 140 MB.
+with running_server(memory="5G"):
+    deck_passes_down_the_longest_line()
+with running_server(memory="16M"):
+    little_memory_admits_fewer_until_one_leaves()

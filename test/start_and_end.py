@@ -1,28 +1,17 @@
 #!/usr/bin/env python3
 """Checks how the built server fails to start, and how a connection to it ends."""
-import os
 import socket
 import subprocess
 
-from editors import PORT, Editor, running_server
+from harness import PORT, PROGRAM, line_up, running_server
 
 
 def exit_code(*arguments):
-    command = [os.environ["PROGRAM"], *arguments]
-    return subprocess.run(command, capture_output=True, timeout=30).returncode
-
-
-def ann_and_bo():
-    ann, bo = Editor(), Editor()
-    ann.send("request")
-    ann.expect("ok in-control")
-    bo.send("request")
-    bo.expect("ok waiting 1")
-    return ann, bo
+    return subprocess.run([PROGRAM, *arguments], capture_output=True, timeout=30).returncode
 
 
 def second_server_fails_to_start_and_disturbs_nobody():
-    ann, bo = ann_and_bo()
+    ann, bo = line_up(2)
     assert exit_code() == 2
     assert exit_code("--listen", "nonsense") == 2
     assert exit_code("--listen", f"127.0.0.1:{PORT}") == 1
@@ -33,7 +22,7 @@ def second_server_fails_to_start_and_disturbs_nobody():
 
 
 def half_close_is_a_disconnect_once_whole_lines_are_answered():
-    ann, bo = ann_and_bo()
+    ann, bo = line_up(2)
     ann.socket.sendall(b"cue 01:01:00;02 5\nstatus\nplay")
     ann.socket.shutdown(socket.SHUT_WR)
     ann.expect("ok cued 01:00:59;25")

@@ -1,12 +1,10 @@
 #!/usr/bin/env python3
 """Has strangers flood the built server, which has little memory, in the middle of a recording."""
-import os
 import random
 import socket
-import tempfile
 import time
 
-from editors import PORT, Editor, allow_connections, running_server
+from harness import PORT, Editor, allow_connections, running_server
 
 STRANGERS = 1000
 LINES = [
@@ -19,8 +17,6 @@ LINES = [
     b"status".ljust(256),
     b"status".ljust(257),
 ]
-
-os.environ["STET_MEMORY"] = "32M"
 
 
 def flood(commands):
@@ -50,9 +46,7 @@ def record_through(commands):
 
     strangers = [flood(commands) for _ in range(STRANGERS)]
     for _ in range(500):
-        ann.send("status")
-        status = ann.receive()
-        assert status.startswith("ok recording ") and status.endswith(" in-control\n"), status
+        ann.expect_status("recording", "in-control")
         bo.send("request")
         bo.expect("ok waiting 1")
         time.sleep(0.005)
@@ -72,11 +66,6 @@ def drawn_commands(seed):
 allow_connections(STRANGERS)
 floods = [(line + b"\n") * 200_000 for line in LINES] + [drawn_commands(seed) for seed in range(3)]
 for commands in floods:
-    with tempfile.TemporaryFile("w+") as log:
-        with running_server(log):
-            record_through(b"request\n" + commands[:400_000])
-
-        # When memory runs out, it's luck whose connection is stopped, so none may be.
-        log.seek(0)
-        stops = [line for line in log if line.startswith("task stopped")]
-        assert not stops, f"in a flood of {commands[:30]}, {stops[0]}"
+    print(f"a flood of {commands[:30]}", flush=True)
+    with running_server(memory="32M"):
+        record_through(b"request\n" + commands[:400_000])

@@ -2,29 +2,18 @@
 """Has a crowd of editors ask for control faster than the built server can answer them."""
 import random
 
-from editors import (
+from harness import (
+    CROWD,
     Editor,
     allow_connections,
+    latecomer_goes_behind_a_crowd,
     let_time_pass,
     new_onlooker,
     place_told,
     running_server,
 )
 
-CROWD = 2000
 WAVES = 4
-
-
-def latecomer_goes_behind_a_crowd():
-    latecomer = new_onlooker()
-    crowd = []
-    for _ in range(CROWD):
-        crowd.append(Editor())
-        crowd[-1].send("request")
-
-    let_time_pass(latecomer)
-    latecomer.send("request")
-    latecomer.expect(f"ok waiting {CROWD}")
 
 
 def control_passes_wave_by_wave(seed):
@@ -61,4 +50,4 @@ for seed in range(5):
     with running_server():
         control_passes_wave_by_wave(seed)
 with running_server():
-    latecomer_goes_behind_a_crowd()
+    latecomer_goes_behind_a_crowd(new_onlooker(), first_place=0)

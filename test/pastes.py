@@ -1,24 +1,13 @@
 #!/usr/bin/env python3
 """Has clients in line send lines that go on and on, to the built server with little memory."""
 import contextlib
-import os
 import threading
 import time
 
-from editors import Editor, running_server
+from harness import Editor, line_up, running_server
 
 MEGABYTE = b"x" * (1 << 20)
 PASTERS = 20
-
-os.environ["STET_MEMORY"] = "32M"
-
-
-def line_up(count):
-    editors = [Editor() for _ in range(count)]
-    for place, editor in enumerate(editors):
-        editor.send("request")
-        editor.expect(f"ok waiting {place}" if place else "ok in-control")
-    return editors
 
 
 @contextlib.contextmanager
@@ -42,22 +31,16 @@ def pasting(editors, start):
             thread.join()
 
 
-def expect_recording(editor, standing):
-    editor.send("status")
-    status = editor.receive()
-    assert status.startswith("ok recording ") and status.endswith(f" {standing}\n"), status
-
-
 def recording_outlasts_a_line_far_larger_than_memory():
     ann, bo = line_up(2)
     ann.send("record")
     ann.expect("ok recording 00:00:00;00")
     for _ in range(1024):
         ann.socket.sendall(MEGABYTE)
-    expect_recording(bo, "waiting 1")
+    bo.expect_status("recording", "waiting 1")
     ann.send("release")
     ann.expect("error line too long")
-    expect_recording(ann, "in-control")
+    ann.expect_status("recording", "in-control")
 
 
 def everyone_is_answered_while_lines_pour_in():
@@ -70,8 +53,8 @@ def everyone_is_answered_while_lines_pour_in():
             paster.expect(f"ok waiting {place}")
 
         for _ in range(20):
-            expect_recording(ann, "in-control")
-            expect_recording(Editor(), "not-in-line")
+            ann.expect_status("recording", "in-control")
+            Editor().expect_status("recording", "not-in-line")
             time.sleep(0.05)
 
         ann.close()
@@ -82,7 +65,7 @@ def everyone_is_answered_while_lines_pour_in():
         paster.expect("error line too long")
 
 
-with running_server():
+with running_server(memory="32M"):
     recording_outlasts_a_line_far_larger_than_memory()
-with running_server():
+with running_server(memory="32M"):
     everyone_is_answered_while_lines_pour_in()

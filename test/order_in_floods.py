@@ -8,17 +8,20 @@ import socket
 import threading
 import time
 
-from editors import (
+from harness import (
+    CROWD,
     Editor,
     allow_connections,
+    ask_in_a_crowd,
+    latecomer_goes_behind_a_crowd,
     let_time_pass,
+    line_up,
     new_onlooker,
     place_told,
     running_server,
 )
 
 FLOODERS = 1000
-CROWD = 2000
 
 # What a flooder sends over and over. Only a client that's in line may send the rest.
 COMMANDS = [b"status\n", b"takes\n", b"take 1\n", b"play\n", b"cue\n", b"status".ljust(256) + b"\n"]
@@ -94,34 +97,15 @@ def status_flooder():
     return Flooder(b"status\n" * 1000)
 
 
-def controller():
-    ann = Editor()
-    ann.send("request")
-    ann.expect("ok in-control")
-    return ann
-
-
-def ask_in_a_crowd(count):
-    crowd = []
-    for _ in range(count):
-        crowd.append(Editor())
-        crowd[-1].send("request")
-    return crowd
-
-
-def latecomer_goes_behind_a_crowd(wait):
-    _ann, bo = controller(), new_onlooker()
+def flood_doesnt_let_a_latecomer_pass(wait):
+    [_ann], bo = line_up(1), new_onlooker()
     with flooding(status_flooder):
         time.sleep(1)
-        crowd = ask_in_a_crowd(CROWD)
-        wait(bo)
-        bo.send("request")
-        bo.expect(f"ok waiting {CROWD + 1}")
-        assert sorted(map(place_told, crowd)) == list(range(1, CROWD + 1))
+        latecomer_goes_behind_a_crowd(bo, first_place=1, wait=wait)
 
 
 def short_burst_doesnt_wait_behind_the_flood():
-    _ann, bo, cy = controller(), Editor(), new_onlooker()
+    [_ann], bo, cy = line_up(1), Editor(), new_onlooker()
     with flooding(status_flooder):
         time.sleep(1)
         bo.send("status\n" * 500 + "request")
@@ -149,7 +133,7 @@ def no_flood_lets_a_wave_get_ahead(seed):
     """Draws a flood. A crowd asks, then a connected editor, then more newcomers."""
     draw = random.Random(seed)
     is_in_line = seed % 3 == 0
-    _ann, onlooker = controller(), new_onlooker()
+    [_ann], onlooker = line_up(1), new_onlooker()
     bo = new_onlooker()
     with flooding(drawn_flooders(draw, is_in_line)):
         time.sleep(draw.choice([0, 1]))
@@ -167,7 +151,7 @@ def no_flood_lets_a_wave_get_ahead(seed):
 
 
 def one_busy_client_isnt_slowed():
-    ann = controller()
+    [ann] = line_up(1)
     started = time.monotonic()
     sender = threading.Thread(target=ann.socket.sendall, args=(b"status\n" * 250_000,))
     sender.start()
@@ -181,11 +165,14 @@ allow_connections(FLOODERS + CROWD)
 with running_server():
     one_busy_client_isnt_slowed()
 with running_server():
-    latecomer_goes_behind_a_crowd(wait=lambda _: time.sleep(1))
+    flood_doesnt_let_a_latecomer_pass(wait=lambda _: time.sleep(1))
 with running_server():
-    latecomer_goes_behind_a_crowd(wait=let_time_pass)
-with running_server():
-    short_burst_doesnt_wait_behind_the_flood()
+    flood_doesnt_let_a_latecomer_pass(wait=let_time_pass)
 for seed in range(9):
     with running_server():
         no_flood_lets_a_wave_get_ahead(seed)
+
+# This goes last, when the other scripts have finished. A server that's starved of the processor may
+# take its own delay for the flooders' slowing down (see the open question in NOTES.md).
+with running_server():
+    short_burst_doesnt_wait_behind_the_flood()

@@ -3,11 +3,11 @@
 
 It takes 200 seconds:
 
-    stet build && PROGRAM=tmp/main PORT=9000 PYTHONPATH=test slow/paste.py
+    stet build && PROGRAM=tmp/main PORT=9000 PYTHONPATH=test slow/unread_errors.py
 """
 import time
 
-from editors import Editor, running_server
+from harness import Editor, running_server
 
 with running_server():
     ann, bo = Editor(), Editor()
