@@ -2,7 +2,6 @@
 """Makes edits on the built server, by the real clock, while it's stalled, busy or short of memory."""
 import signal
 import socket
-import threading
 import time
 
 from harness import Editor, line_up, running_server
@@ -70,36 +69,6 @@ def largest_trims_and_a_flood_of_them_add_up(_server):
     ann.expect("finished take 1 00:00:00;00 00:00:00;01 1")
 
 
-def notice_comes_while_pasting(text, errors):
-    [ann] = line_up(1)
-    is_over = threading.Event()
-
-    def paste():
-        ann.send("edit 00:00:01;00 00:00:01;15 0")
-        while not is_over.is_set():
-            ann.socket.sendall(text)
-
-    paster = threading.Thread(target=paste)
-    paster.start()
-    try:
-        ann.expect("ok recording 00:00:01;00")
-        for error in errors:
-            ann.expect(f"error {error}")
-        ann.expect("finished take 1 00:00:01;00 00:00:01;15 15")
-    finally:
-        is_over.set()
-        paster.join()
-
-
-def notice_comes_while_a_line_pours_in(_server):
-    notice_comes_while_pasting(b"x" * (1 << 20), errors=[])
-
-
-def notice_comes_while_bad_lines_pour_in(_server):
-    errors = ["unknown command"] * 100 + ["too many bad lines"]
-    notice_comes_while_pasting(b"a line of text\n" * 70_000, errors)
-
-
 # This takes 35 seconds, since no take is shorter than a frame.
 def full_log_outlasts_a_flood_of_questions(_server):
     [ann] = line_up(1)
@@ -132,8 +101,6 @@ for check in [
     largest_edit_leaves_the_timer_working,
     stalled_server_reads_trims_too_late,
     largest_trims_and_a_flood_of_them_add_up,
-    notice_comes_while_a_line_pours_in,
-    notice_comes_while_bad_lines_pour_in,
     full_log_outlasts_a_flood_of_questions,
 ]:
     print(check.__name__, flush=True)

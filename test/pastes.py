@@ -1,5 +1,5 @@
 #!/usr/bin/env python3
-"""Has clients in line send lines that go on and on, to the built server with little memory."""
+"""Has clients in line paste without a break, to the built server with little memory."""
 import contextlib
 import threading
 import time
@@ -11,14 +11,14 @@ PASTERS = 20
 
 
 @contextlib.contextmanager
-def pasting(editors, start):
-    """Has each editor send `start`, and then one line as fast as it can, until the block ends."""
+def pasting(editors, start, text):
+    """Has each editor send `start`, and then `text` over and over, until the block ends."""
     is_over = threading.Event()
 
     def paste(editor):
-        editor.socket.sendall(start + MEGABYTE)
+        editor.socket.sendall(start + text)
         while not is_over.is_set():
-            editor.socket.sendall(MEGABYTE)
+            editor.socket.sendall(text)
 
     threads = [threading.Thread(target=paste, args=(editor,)) for editor in editors]
     for thread in threads:
@@ -47,7 +47,7 @@ def everyone_is_answered_while_lines_pour_in():
     ann, *pasters = line_up(1 + PASTERS)
     ann.send("record")
     ann.expect("ok recording 00:00:00;00")
-    with pasting(pasters, start=b"request\n"):
+    with pasting(pasters, start=b"request\n", text=MEGABYTE):
         # A reply isn't held back for the line that follows its command.
         for place, paster in enumerate(pasters, 1):
             paster.expect(f"ok waiting {place}")
@@ -65,7 +65,30 @@ def everyone_is_answered_while_lines_pour_in():
         paster.expect("error line too long")
 
 
-with running_server(memory="32M"):
-    recording_outlasts_a_line_far_larger_than_memory()
-with running_server(memory="32M"):
-    everyone_is_answered_while_lines_pour_in()
+def notice_comes_while_pasting(text, errors):
+    [ann] = line_up(1)
+    with pasting([ann], start=b"edit 00:00:01;00 00:00:01;15 0\n", text=text):
+        ann.expect("ok recording 00:00:01;00")
+        for error in errors:
+            ann.expect(f"error {error}")
+        ann.expect("finished take 1 00:00:01;00 00:00:01;15 15")
+
+
+def notice_comes_while_a_line_pours_in():
+    notice_comes_while_pasting(MEGABYTE, errors=[])
+
+
+def notice_comes_while_bad_lines_pour_in():
+    errors = ["unknown command"] * 100 + ["too many bad lines"]
+    notice_comes_while_pasting(b"a line of text\n" * 70_000, errors)
+
+
+for check in [
+    recording_outlasts_a_line_far_larger_than_memory,
+    everyone_is_answered_while_lines_pour_in,
+    notice_comes_while_a_line_pours_in,
+    notice_comes_while_bad_lines_pour_in,
+]:
+    print(check.__name__, flush=True)
+    with running_server(memory="32M"):
+        check()
