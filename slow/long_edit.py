@@ -7,20 +7,16 @@ It takes two minutes, on an otherwise idle machine:
 """
 import time
 
-from harness import Editor, running_server
+from harness import line_up, running_server
 
 LENGTH = 120.12
 FRAME = 0.033
 
 with running_server():
-    ann = Editor()
-    ann.socket.settimeout(LENGTH + 10)
-    ann.send("request")
-    ann.expect("ok in-control")
+    [ann] = line_up(1, timeout=LENGTH + 10)
 
     started = time.monotonic()
-    ann.send("edit 00:00:00;00 00:02:00;04 0")
-    ann.expect("ok recording 00:00:00;00")
+    ann.ask("edit 00:00:00;00 00:02:00;04 0", "ok recording 00:00:00;00")
     ann.expect("finished take 1 00:00:00;00 00:02:00;04 3600")
     late = time.monotonic() - started - LENGTH
     print(f"`finished` came {late * 1000:.1f} ms after OUT")

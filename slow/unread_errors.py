@@ -7,15 +7,11 @@ It takes 200 seconds:
 """
 import time
 
-from harness import Editor, running_server
+from harness import line_up, running_server
 
 with running_server():
-    ann, bo = Editor(), Editor()
-    ann.send("request\nrecord")
-    ann.expect("ok in-control")
-    ann.expect("ok recording 00:00:00;00")
-    bo.send("request")
-    bo.expect("ok waiting 1")
+    ann, bo = line_up(2)
+    ann.ask("record", "ok recording 00:00:00;00")
 
     ann.socket.sendall(b"a line of text\n" * 10_000)
     bo.socket.sendall(b"a line of text\n" * 50_000)
@@ -25,6 +21,4 @@ with running_server():
         for _ in range(100):
             editor.expect("error unknown command")
         editor.expect("error too many bad lines")
-        editor.send("status")
-        status = editor.receive()
-        assert status.startswith("ok recording ") and status.endswith(f" {standing}\n"), status
+        editor.expect_status("recording", standing)
