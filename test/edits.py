@@ -11,8 +11,7 @@ ASKERS = 20
 
 def stalled_server_records_just_the_edit(server):
     [ann] = line_up(1)
-    ann.send("edit 01:01:00;02 01:01:00;17 15")
-    ann.expect("ok prerolling 01:00:59;15")
+    ann.ask("edit 01:01:00;02 01:01:00;17 15", "ok prerolling 01:00:59;15")
 
     # The server sleeps through both points, and finds a command waiting when it wakes.
     server.send_signal(signal.SIGSTOP)
@@ -25,18 +24,15 @@ def stalled_server_records_just_the_edit(server):
 
 def largest_edit_leaves_the_timer_working(_server):
     [ann] = line_up(1)
-    ann.send("edit 00:00:00;00 12:00:00;00 9223372036854775807")
-    ann.expect("ok prerolling 01:37:44;01")
+    ann.ask("edit 00:00:00;00 12:00:00;00 9223372036854775807", "ok prerolling 01:37:44;01")
     time.sleep(0.1)
-    ann.send("edit 23:59:59;28 00:00:00;03 0")
-    ann.expect("ok recording 23:59:59;28")
+    ann.ask("edit 23:59:59;28 00:00:00;03 0", "ok recording 23:59:59;28")
     ann.expect("finished take 1 23:59:59;28 00:00:00;03 5")
 
 
 def stalled_server_reads_trims_too_late(server):
     [ann] = line_up(1)
-    ann.send("edit 00:00:10;00 00:01:10;02 0")
-    ann.expect("ok recording 00:00:10;00")
+    ann.ask("edit 00:00:10;00 00:01:10;02 0", "ok recording 00:00:10;00")
 
     # This trim is sent in time, but the tape has passed its OUT when the server reads it.
     server.send_signal(signal.SIGSTOP)
@@ -49,11 +45,9 @@ def stalled_server_reads_trims_too_late(server):
 
 def largest_trims_and_a_flood_of_them_add_up(_server):
     [ann] = line_up(1)
-    ann.send("edit 00:00:00;00 12:00:00;00 9223372036854775807")
-    ann.expect("ok prerolling 01:37:44;01")
+    ann.ask("edit 00:00:00;00 12:00:00;00 9223372036854775807", "ok prerolling 01:37:44;01")
     for frames in ["+1", "+9223372036854775807", "-9223372036854775808", "+" + "9" * 250]:
-        ann.send(f"trim {frames}")
-        ann.expect("error an edit runs from one frame to 12 hours")
+        ann.ask(f"trim {frames}", "error an edit runs from one frame to 12 hours")
     for _ in range(100):
         ann.send("\n".join(["trim -1294703", "trim +1294703"] * 1000))
         for _ in range(1000):
@@ -61,11 +55,9 @@ def largest_trims_and_a_flood_of_them_add_up(_server):
             ann.expect("ok out 12:00:00;00")
 
     # The timer is waiting for the old OUT, 12 hours away, when the trim comes.
-    ann.send("edit 00:00:00;00 12:00:00;00 90")
-    ann.expect("ok prerolling 23:59:57;00")
+    ann.ask("edit 00:00:00;00 12:00:00;00 90", "ok prerolling 23:59:57;00")
     time.sleep(0.1)
-    ann.send("trim -" + "1294703".zfill(250))
-    ann.expect("ok out 00:00:00;01")
+    ann.ask("trim -" + "1294703".zfill(250), "ok out 00:00:00;01")
     ann.expect("finished take 1 00:00:00;00 00:00:00;01 1")
 
 
@@ -74,8 +66,7 @@ def full_log_outlasts_a_flood_of_questions(_server):
     [ann] = line_up(1)
 
     def make_take(number):
-        ann.send("edit 00:00:01;00 00:00:01;01 0")
-        ann.expect("ok recording 00:00:01;00")
+        ann.ask("edit 00:00:01;00 00:00:01;01 0", "ok recording 00:00:01;00")
         ann.expect(f"finished take {number} 00:00:01;00 00:00:01;01 1")
 
     for number in range(1, 1001):

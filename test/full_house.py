@@ -10,20 +10,16 @@ EDITORS = 10_000
 def deck_passes_down_the_longest_line():
     editors = line_up(EDITORS)
     Editor().expect("bye server full")
-    editors[-1].send("record")
-    editors[-1].expect(f"refused waiting {EDITORS - 1}")
+    editors[-1].ask("record", f"refused waiting {EDITORS - 1}")
 
-    editors[0].send("edit 00:00:59;29 00:01:00;02 1")
-    editors[0].expect("ok prerolling 00:00:59;28")
+    editors[0].ask("edit 00:00:59;29 00:01:00;02 1", "ok prerolling 00:00:59;28")
     editors[0].expect("finished take 1 00:00:59;29 00:01:00;02 1")
-    editors[-1].send("take 1")
-    editors[-1].expect("ok take 1 00:00:59;29 00:01:00;02 1")
+    editors[-1].ask("take 1", "ok take 1 00:00:59;29 00:01:00;02 1")
 
     # The first half take their turns.
     half = EDITORS // 2
     for place in range(half):
-        editors[place].send("cue 00:01:00;02 1")
-        editors[place].expect("ok cued 00:00:59;29")
+        editors[place].ask("cue 00:01:00;02 1", "ok cued 00:00:59;29")
         editors[place].close()
         editors[place + 1].expect("granted")
 
@@ -31,8 +27,7 @@ def deck_passes_down_the_longest_line():
     for editor in editors[half:-1]:
         editor.close()
     editors[-1].expect("granted")
-    editors[-1].send("status")
-    editors[-1].expect("ok stopped 00:00:59;29 in-control")
+    editors[-1].ask("status", "ok stopped 00:00:59;29 in-control")
 
 
 def little_memory_admits_fewer_until_one_leaves():
@@ -45,8 +40,7 @@ def little_memory_admits_fewer_until_one_leaves():
     editors[1].expect("granted")
     time.sleep(1)
     newcomer = Editor()
-    newcomer.send("request")
-    newcomer.expect("ok waiting 31")
+    newcomer.ask("request", "ok waiting 31")
 
 
 allow_connections(EDITORS)

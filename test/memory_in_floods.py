@@ -37,8 +37,7 @@ def record_through(commands):
     ann.send("request\nrecord")
     ann.expect("ok in-control")
     ann.expect("ok recording 00:00:00;00")
-    bo.send("request")
-    bo.expect("ok waiting 1")
+    bo.ask("request", "ok waiting 1")
 
     # A listener that's short of memory drops clients that are partway through a line.
     cy.socket.sendall(b"request\nreq")
@@ -47,12 +46,10 @@ def record_through(commands):
     strangers = [flood(commands) for _ in range(STRANGERS)]
     for _ in range(500):
         ann.expect_status("recording", "in-control")
-        bo.send("request")
-        bo.expect("ok waiting 1")
+        bo.ask("request", "ok waiting 1")
         time.sleep(0.005)
 
-    cy.send("uest")
-    cy.expect("ok waiting 2")
+    cy.ask("uest", "ok waiting 2")
     for stranger in strangers:
         stranger.close()
 

@@ -110,8 +110,7 @@ def short_burst_doesnt_wait_behind_the_flood():
         time.sleep(1)
         bo.send("status\n" * 500 + "request")
         let_time_pass(cy)
-        cy.send("request")
-        cy.expect("ok waiting 2")
+        cy.ask("request", "ok waiting 2")
 
 
 def drawn_flooders(draw, is_in_line):

@@ -33,20 +33,17 @@ def pasting(editors, start, text):
 
 def recording_outlasts_a_line_far_larger_than_memory():
     ann, bo = line_up(2)
-    ann.send("record")
-    ann.expect("ok recording 00:00:00;00")
+    ann.ask("record", "ok recording 00:00:00;00")
     for _ in range(1024):
         ann.socket.sendall(MEGABYTE)
     bo.expect_status("recording", "waiting 1")
-    ann.send("release")
-    ann.expect("error line too long")
+    ann.ask("release", "error line too long")
     ann.expect_status("recording", "in-control")
 
 
 def everyone_is_answered_while_lines_pour_in():
     ann, *pasters = line_up(1 + PASTERS)
-    ann.send("record")
-    ann.expect("ok recording 00:00:00;00")
+    ann.ask("record", "ok recording 00:00:00;00")
     with pasting(pasters, start=b"request\n", text=MEGABYTE):
         # A reply isn't held back for the line that follows its command.
         for place, paster in enumerate(pasters, 1):
@@ -61,8 +58,7 @@ def everyone_is_answered_while_lines_pour_in():
         pasters[0].expect("granted")
 
     for paster in pasters:
-        paster.send("")
-        paster.expect("error line too long")
+        paster.ask("", "error line too long")
 
 
 def notice_comes_while_pasting(text, errors):
