@@ -20,46 +20,39 @@ fn Roster.has(self, client: ClientId) -> Bool { @clients.has(client) }
 
 with fake_net, SharedSuite = suite.new(), Turns = turns.new(), Obeyed = Roster {}
 
-// The server has room for just the three editors.
-fn serve(has_timer: Bool) -> Bool {
-  listener.serve(
-    "127.0.0.1",
-    port,
-    listener.Options { ..options, max_connections: 3 },
-    _ => {},
-    connection => handle_connection(edit connection),
-    send_goodbye,
-    background: () => if has_timer { session.run_edit_timer() },
-  )
+// Each editor has its own way to change the deck, so the deck shows who changed it. They connect in
+// this order, which gives them their ids.
+table Editor | own_command: Str {
+  ann        | "cue 00:01:00;02 1\n"
+  bo         | "play\n"
+  cy         | "record\n"
 }
 
-// The editors connect in this order, so these are the ids that they get.
-const ann = ClientId(1)
-const bo = ClientId(2)
-const cy = ClientId(3)
+fn Editor.id(self) -> ClientId { ClientId(Int(self) + 1) }
 
-table id_of(name: Str) -> ClientId {
-  "ann" => ann
-  "bo"  => bo
-  else  => cy
-}
+fn editor_named(name: Str) -> Editor { Editor.from_name(name) else panic("{name} isn't an editor") }
 
 // The editor connects at its turn, and its script starts at one second, as everyone's does.
-fn editor(name: Str, turn: Int, script: [Step]) -> Client {
-  dial = Step { after_ms: turn * 100, action: :dial(port) }
-  start = Step { after_ms: 1000 - turn * 100, action: :wake }
-  Client { name, steps: [dial, start] + script }
+fn editor(who: Editor, script: [Step]) -> Client {
+  dial_ms = Int(who.id()) * 100
+  start = Step { after_ms: 1000 - dial_ms, action: :wake }
+  connect_at(who.name, dial_ms, [start] + script)
 }
 
-// In these tests only Ann cues or edits, only Bo plays and only Cy records, so the deck shows who
-// changed it. No controller stops what it has started, so after that, someone else must have.
+// This client connects at the given time, and its script starts then.
+fn connect_at(name: Str, dial_ms: Int, script: [Step]) -> Client {
+  Client { name, steps: [Step { after_ms: dial_ms, action: :dial(port) }] + script }
+}
+
+// Only Ann cues or edits, only Bo plays and only Cy records. No controller stops what it has
+// started, so if the deck is stopped after that, someone else must have stopped it.
 fn is_deck_as_its_controller_left_it() -> Bool {
   (deck, controller) = shared_state.read(SharedSuite, suite => (suite.deck, suite.controller()))
   match deck {
     :stopped(_) => not (controller is some(client) and Obeyed.has(client))
-    :cued(_) | :editing(_, _) => controller == ann
-    :playing(_) => controller == bo
-    :recording(_, _) => controller == cy
+    :cued(_) | :editing(_, _) => controller == Editor.ann.id()
+    :playing(_) => controller == Editor.bo.id()
+    :recording(_, _) => controller == Editor.cy.id()
   }
 }
 
@@ -67,54 +60,87 @@ fn is_obeyed(reply: Str) -> Bool {
   reply.words().list() is ["ok", "cued" | "playing" | "recording", _]
 }
 
-// Runs the editors, and returns the lines that each one was sent.
+// The server has room for just the three editors.
+fn serve(
+  has_timer: Bool,
+  handle: concurrent fn(edit Connection) fails listener.EndReason = handle_connection,
+) -> Bool {
+  listener.serve(
+    "127.0.0.1",
+    port,
+    listener.Options { ..options, max_connections: 3 },
+    _ => {},
+    connection => handle(edit connection),
+    send_goodbye,
+    background: () => if has_timer { session.run_edit_timer() },
+  )
+}
+
+// The lines that each client was sent, by its name.
+type Heard = Map<Text, List<Text>>
+
+// Runs the clients' scripts against a server. `answer` gets a client's name and each line that it's
+// sent, and returns more steps for it.
+fn run_clients(
+  clients: [Client],
+  duration: Duration,
+  answer: fn(Str, Str) -> List<Step>,
+  server: concurrent fn() -> Bool,
+) -> Heard {
+  var heard = Map<Text, List<Text>>()
+  outcome = with_peers(duration, [], clients, (event, received) => {
+    var steps = List<Step>()
+    while test_peers.read_line(edit received) is some(line) {
+      text = line.utf8_lossy()
+      heard.get_or_insert(event.peer, []).push(text)
+      steps.append(answer(event.peer, text))
+    }
+
+    steps
+  }, server)
+
+  expect outcome.unfinished_steps.is_empty()
+  heard
+}
+
+// Runs the editors as `run_clients` does, and checks at every step that only the controller has
+// changed the deck.
 fn run_editors(
   editors: [Client],
   answer: fn(Str, Str) -> List<Step>,
   duration: Duration = 30s,
   has_timer: Bool = true,
-) -> Map<Text, List<Text>> {
-  var heard = Map<Text, List<Text>>()
-  outcome = always(
+) -> Heard {
+  always(
     is_deck_as_its_controller_left_it,
-    () => with_peers(
-      duration,
-      [],
+    () => run_clients(
       editors,
-      (event, received) => {
-        var steps = List<Step>()
-        while test_peers.read_line(edit received) is some(line) {
-          text = line.utf8_lossy()
-          heard.get_or_insert(event.peer, []).push(text)
-          if is_obeyed(text) { Obeyed.add(id_of(event.peer)) }
-          steps.append(answer(event.peer, text))
-        }
-
-        steps
+      duration,
+      (name, line) => {
+        if is_obeyed(line) { Obeyed.add(editor_named(name).id()) }
+        answer(name, line)
       },
       () => serve(has_timer),
     ),
   )
-  expect outcome.unfinished_steps.is_empty()
-  heard
 }
 
 test "editors queue, cue across minute boundaries and disconnect" {
   leave = Step { after_ms: 1000, action: each(test_peers.Action.close, :shutdown, :reset) }
   heard = run_editors(
     [
-      editor("ann", 1, [
+      editor(:ann, [
         send(0, "request\ncue 01:10:00;01 2\n"),
         send(100, "cue 01:01:00;02 1\n"),
         send(900, "status\n"),
         leave,
       ]),
-      editor("bo", 2, [
+      editor(:bo, [
         send(200, "request\nplay\nstop\n"),
         send(2300, "play\n"),
         send(1020, "release\nplay\n"),
       ]),
-      editor("cy", 3, [
+      editor(:cy, [
         send(300, "record\nrequest\nrecord\n"),
         send(2700, "stop\nrecord\n"),
         send(1000, "record\n"),
@@ -149,12 +175,12 @@ test "editors queue, cue across minute boundaries and disconnect" {
   ]
 }
 
-// A scene in main.tests can't send two lines less than 100 ms apart, so the one there has only
-// what happens after this edit.
+// Bo looks at the deck just before IN, and again 30 ms later. This test is here, and not in
+// scenes/, because a scene can't send two lines less than 100 ms apart.
 test "an edit prerolls, records from IN, stops on OUT and tells its editor" {
   editors = [
-    editor("ann", 1, [send(0, "request\nedit 01:01:00;02 01:01:02;00 60\n")]),
-    editor("bo", 2, [
+    editor(:ann, [send(0, "request\nedit 01:01:00;02 01:01:02;00 60\n")]),
+    editor(:bo, [
       send(100, "request\n"),
       send(1890, "status\n"),
       send(30, "status\n"),
@@ -178,26 +204,16 @@ test "an edit prerolls, records from IN, stops on OUT and tells its editor" {
   ]
 }
 
-fn own_command(name: Str) -> Text {
-  match name {
-    "ann" => "cue 00:01:00;02 1\n"
-    "bo" => "play\n"
-    else => "record\n"
-  }
-}
-
 // Each editor asks at the same instant, sends its command without waiting to be granted, sends it
 // again whenever it's granted, and leaves once it has worked.
 test "when editors race, only the controller changes the deck, and each gets its turn" {
-  names = ["ann", "bo", "cy"]
   leave = Step { action: each(test_peers.Action.send("release\n".bytes), :reset) }
-  editors =
-    List.filled_by(3, i => editor(names[i], i + 1, [send(0, "request\n{own_command(names[i])}")]))
+  editors = Editor.all.map(who => editor(who, [send(0, "request\n{who.own_command}")]))
   var asked = Map<Text, Text>(), served = List<Text>()
   _ = simulate(only: [], () => run_editors(editors, (name, line) => {
     if not asked.has(name) { asked[name] = line }
     if served.has(name) { return [] }
-    if line == "granted" { return [send(0, own_command(name))] }
+    if line == "granted" { return [send(0, editor_named(name).own_command)] }
     if not is_obeyed(line) { return [] }
     served.push(name)
     [Step { ..leave, after_ms: 5000 }]
@@ -211,9 +227,9 @@ test "nothing that the others do stops the deck, or takes it from its controller
   leave = Step { after_ms: 3000, action: each(test_peers.Action.close, :shutdown, :reset) }
   meddle = send(3000, "request\nstop\nstpo\ncue 01:01:00;00 0\nrelease\nrelease\nstop\nrequest\n")
   editors = [
-    editor("ann", 1, [meddle, leave]),
-    editor("bo", 2, [send(0, "request\nplay\n"), send(3000, "stpo\n"), send(9000, "request\n")]),
-    editor("cy", 3, [meddle, send(3000, "release\nstpo\n")]),
+    editor(:ann, [meddle, leave]),
+    editor(:bo, [send(0, "request\nplay\n"), send(3000, "stpo\n"), send(9000, "request\n")]),
+    editor(:cy, [meddle, send(3000, "release\nstpo\n")]),
   ]
   heard = simulate(only: [], () => run_editors(editors, (_, _) => []))
   expect heard["bo"]
@@ -242,14 +258,14 @@ fn without_place(reply: Text) -> Text {
 test "editors that slip at once keep their control and their places" {
   paste = "release".pad_end(300)
   editors = [
-    editor("ann", 1, [
+    editor(:ann, [
       send(0, "request\ncue 01:00:00;00 0\n"),
       send(3000, paste),
       send(70_000, "\n "),
       send(5000, "release\n\n"),
     ]),
-    editor("bo", 2, [send(1000, "request\n"), send(2000, "{paste}\npl"), send(80_000, "ay\n")]),
-    editor("cy", 3, [send(2000, "request\n"), send(1000, paste), send(80_000, "stop\nrequest\n")]),
+    editor(:bo, [send(1000, "request\n"), send(2000, "{paste}\npl"), send(80_000, "ay\n")]),
+    editor(:cy, [send(2000, "request\n"), send(1000, paste), send(80_000, "stop\nrequest\n")]),
   ]
   heard = simulate(only: [], () => run_editors(editors, (_, _) => [], duration: 90s))
   expect heard["ann"] == [
@@ -274,11 +290,11 @@ test "a late server still stops on OUT, and says so before its next reply" {
     ("edit 00:00:10;00 00:00:11;00 9000", "ok prerolling 23:55:09;22"),
   )
   editors = [
-    editor("ann", 1, [
+    editor(:ann, [
       send(0, "request\nedit 00:00:10;00 00:00:11;00 30\n"),
       send(10_000, "{command}\ntakes\n"),
     ]),
-    editor("bo", 2, [send(5000, "take 1\n"), send(10_000, "take 1\n")]),
+    editor(:bo, [send(5000, "take 1\n"), send(10_000, "take 1\n")]),
   ]
   heard = run_editors(editors, (_, _) => [], has_timer: false)
   logged = "take 1 00:00:10;00 00:00:11;00 30"
@@ -291,12 +307,9 @@ test "a late server still stops on OUT, and says so before its next reply" {
 test "an edit whose end races a release is either finished or cut short, and logged once" {
   at_ms = each(2000..=2003)
   editors = [
-    editor("ann", 1, [
-      send(0, "request\nedit 00:00:10;00 00:00:11;00 30\n"),
-      send(at_ms, "release\n"),
-    ]),
-    editor("bo", 2, [send(at_ms, "take 1\n"), send(5000, "take 1\ntakes\nstatus\n")]),
-    editor("cy", 3, [send(500, "request\n"), send(at_ms - 500, "stop\n")]),
+    editor(:ann, [send(0, "request\nedit 00:00:10;00 00:00:11;00 30\n"), send(at_ms, "release\n")]),
+    editor(:bo, [send(at_ms, "take 1\n"), send(5000, "take 1\ntakes\nstatus\n")]),
+    editor(:cy, [send(500, "request\n"), send(at_ms - 500, "stop\n")]),
   ]
   heard = simulate(only: [], () => {
     sim.set_max_delay(2ms)  // This keeps the release within a frame of the end.
@@ -318,12 +331,12 @@ test "an edit whose end races a release is either finished or cut short, and log
 test "a trim that races OUT either lengthens the take, or leaves it as it was announced" {
   at_ms = each(2000..=2003)
   editors = [
-    editor("ann", 1, [
+    editor(:ann, [
       send(0, "request\nedit 00:00:10;00 00:00:11;00 30\n"),
       send(at_ms, "trim +30\n"),
     ]),
-    editor("bo", 2, [send(at_ms, "take 1\n"), send(5000, "take 1\ntakes\nstatus\n")]),
-    editor("cy", 3, [send(500, "request\n"), send(at_ms - 500, "trim +60\n")]),
+    editor(:bo, [send(at_ms, "take 1\n"), send(5000, "take 1\ntakes\nstatus\n")]),
+    editor(:cy, [send(500, "request\n"), send(at_ms - 500, "trim +60\n")]),
   ]
   heard = simulate(only: [], () => {
     sim.set_max_delay(2ms)  // This keeps the trims within a frame of the end.
@@ -350,7 +363,7 @@ test "the notice of a trimmed edit comes just as the tape reaches its new OUT" {
   fake_net.Network.set_faults(fake_net.Faults { slow_writes_per_1000: 0 })
   (frames, due) = each(("-15", 1502ms), ("+0", 2002ms), ("+30", 3003ms))
   editors = [
-    editor("ann", 1, [
+    editor(:ann, [
       send(0, "request\nedit 00:00:10;00 00:00:11;00 30\n"),
       send(each(0, 500, 1490), "trim {frames}\n"),
     ]),
@@ -370,10 +383,10 @@ test "a newcomer to a full server can't push out an editor that is silent or typ
   typing = ["r", "e", "q", "u", "e", "s", "t", "\n"].map(key => send(11_000, key))
   heard = run_editors(
     [
-      editor("ann", 1, [send(0, "request\ncue 01:00:00;00 0\n")] + typing),
-      editor("bo", 2, [send(100, "request\n")] + typing),
-      editor("cy", 3, [send(200, "request\n"), send(90_000, "request\n")]),
-      Client { name: "newcomer", steps: [Step { after_ms: 80_000, action: :dial(port) }] },
+      editor(:ann, [send(0, "request\ncue 01:00:00;00 0\n")] + typing),
+      editor(:bo, [send(100, "request\n")] + typing),
+      editor(:cy, [send(200, "request\n"), send(90_000, "request\n")]),
+      connect_at("newcomer", 80_000, []),
     ],
     (_, _) => [],
     duration: 95s,
@@ -387,13 +400,10 @@ test "a newcomer to a full server can't push out an editor that is silent or typ
 test "a newcomer to a full server takes the place of a client that has sent nothing" {
   heard = run_editors(
     [
-      editor("ann", 1, [send(0, "request\n")]),
-      editor("bo", 2, []),
-      editor("cy", 3, [send(100, "request\n")]),
-      Client {
-        name: "newcomer",
-        steps: [Step { after_ms: 10_000, action: :dial(port) }, send(100, "request\n")],
-      },
+      editor(:ann, [send(0, "request\n")]),
+      editor(:bo, []),
+      editor(:cy, [send(100, "request\n")]),
+      connect_at("newcomer", 10_000, [send(100, "request\n")]),
     ],
     (_, _) => [],
   )
@@ -404,13 +414,10 @@ test "a newcomer to a full server takes the place of a client that has sent noth
 test "a newcomer to a full server takes the place of a client that's still on its first line" {
   heard = run_editors(
     [
-      editor("ann", 1, [send(0, "request\n")]),
-      editor("bo", 2, [send(100, "request\n")]),
-      editor("cy", 3, [send(0, "req")]),
-      Client {
-        name: "di",
-        steps: [Step { after_ms: 7000, action: :dial(port) }, send(0, "request\n")],
-      },
+      editor(:ann, [send(0, "request\n")]),
+      editor(:bo, [send(100, "request\n")]),
+      editor(:cy, [send(0, "req")]),
+      connect_at("di", 7000, [send(0, "request\n")]),
     ],
     (_, _) => [],
   )
@@ -419,7 +426,7 @@ test "a newcomer to a full server takes the place of a client that's still on it
 }
 
 // Five seconds into a connection, this stops it wherever it's waiting, so only cleanups run.
-fn handle_until_stopped(edit connection: listener.Connection, is_out_of_memory: Bool) {
+fn handle_until_stopped(edit connection: Connection, is_out_of_memory: Bool) {
   tasks.cancel_when(
     () => handle_connection(edit connection),
     () => {
@@ -436,43 +443,24 @@ test "a controller that's stopped by a panic or a limit is released" {
   is_out_of_memory = each(false, true)
   sim.allow_panics(1)
   editors = [
-    editor("ann", 1, [send(0, "request\nrecord\n")]),
-    Client {
-      name: "bo",
-      steps: [
-        Step { after_ms: 4000, action: :dial(port) },
-        send(100, "request\n"),
-        send(2000, "status\n"),
-      ],
-    },
+    editor(:ann, [send(0, "request\nrecord\n")]),
+    connect_at("bo", 4000, [send(100, "request\n"), send(2000, "status\n")]),
   ]
-  var heard = List<Text>()
-  _ = with_peers(
-    8s,
-    [],
+  heard = run_clients(
     editors,
-    (event, received) => {
-      while test_peers.read_line(edit received) is some(line) {
-        if event.peer == "bo" { heard.push(line.utf8_lossy()) }
-      }
-
-      []
-    },
-    () => listener.serve(
-      "127.0.0.1",
-      port,
-      options,
-      _ => {},
+    8s,
+    (_, _) => [],
+    () => serve(
+      has_timer: false,
       connection => handle_until_stopped(edit connection, is_out_of_memory),
-      send_goodbye,
     ),
   )
-  expect heard == ["ok waiting 1", "granted", "ok stopped 00:00:04;03 in-control"]
+  expect heard["bo"] == ["ok waiting 1", "granted", "ok stopped 00:00:04;03 in-control"]
 }
 
 // The simulated network has no TCP timers. slow/vanish.py watches the real ones fire.
 test "every connection is set to be dropped three minutes after its machine vanishes" {
-  _ = run_editors([editor("ann", 1, [send(0, "request\n")])], (_, _) => [])
+  _ = run_editors([editor(:ann, [send(0, "request\n")])], (_, _) => [])
   expect Sockets.set_option.calls.map(call => (call.args.what, call.args.value)) == [
     (:keepalive_idle, :time(60s)),
     (:keepalive_interval, :time(10s)),
