@@ -303,46 +303,41 @@ test "a late server still stops on OUT, and says so before its next reply" {
   expect heard["bo"] == ["ok {logged}", "ok {logged}"]
 }
 
-// The edit takes 2,002 ms, and all three editors act within a millisecond or two of its end.
-test "an edit whose end races a release is either finished or cut short, and logged once" {
+// Ann's edit of 30 frames takes 2,002 ms, and all three editors act within a millisecond or two of
+// its end. Cy is next in line. Bo asks for the take then, and about the log and the deck later.
+fn race_with_out(from_ann: Str, from_cy: Str) -> Heard {
   at_ms = each(2000..=2003)
   editors = [
-    editor(:ann, [send(0, "request\nedit 00:00:10;00 00:00:11;00 30\n"), send(at_ms, "release\n")]),
+    editor(:ann, [send(0, "request\nedit 00:00:10;00 00:00:11;00 30\n"), send(at_ms, from_ann)]),
     editor(:bo, [send(at_ms, "take 1\n"), send(5000, "take 1\ntakes\nstatus\n")]),
-    editor(:cy, [send(500, "request\n"), send(at_ms - 500, "stop\n")]),
+    editor(:cy, [send(500, "request\n"), send(at_ms - 500, from_cy)]),
   ]
-  heard = simulate(only: [], () => {
-    sim.set_max_delay(2ms)  // This keeps the release within a frame of the end.
+  simulate(only: [], () => {
+    sim.set_max_delay(2ms)  // This keeps their commands within a frame of the end.
     run_editors(editors, (_, _) => [])
   })
+}
 
+// In that race, Bo may ask too soon to find the take, but he never finds a different one.
+fn expect_one_take(heard_by_bo: [Text], logged: Str, end: Str) {
+  expect heard_by_bo[0] == "error no such take" or heard_by_bo[0] == "ok {logged}"
+  expect heard_by_bo[1..] == ["ok {logged}", "ok takes 1", "ok stopped {end} not-in-line"]
+}
+
+test "an edit whose end races a release is either finished or cut short, and logged once" {
+  heard = race_with_out(from_ann: "release\n", from_cy: "stop\n")
   is_finished = heard["ann"].size == 4
   (end, frames) = if is_finished { ("00:00:11;00", 30) } else { ("00:00:10;29", 29) }
   logged = "take 1 00:00:10;00 {end} {frames}"
   notices: List<Text> = if is_finished { ["finished {logged}"] } else { [] }
   expect heard["ann"][2..] == notices + ["ok not-in-line"]
-  expect heard["bo"][0] == "error no such take" or heard["bo"][0] == "ok {logged}"
-  expect heard["bo"][1..] == ["ok {logged}", "ok takes 1", "ok stopped {end} not-in-line"]
+  expect_one_take(heard["bo"], logged, end)
   expect heard["cy"] == ["ok waiting 1", "refused waiting 1", "granted"]
     or heard["cy"] == ["ok waiting 1", "granted", "ok stopped {end}"]
 }
 
-// Ann's trim either gets in before OUT or comes too late, while Bo and Cy act at the same instant.
 test "a trim that races OUT either lengthens the take, or leaves it as it was announced" {
-  at_ms = each(2000..=2003)
-  editors = [
-    editor(:ann, [
-      send(0, "request\nedit 00:00:10;00 00:00:11;00 30\n"),
-      send(at_ms, "trim +30\n"),
-    ]),
-    editor(:bo, [send(at_ms, "take 1\n"), send(5000, "take 1\ntakes\nstatus\n")]),
-    editor(:cy, [send(500, "request\n"), send(at_ms - 500, "trim +60\n")]),
-  ]
-  heard = simulate(only: [], () => {
-    sim.set_max_delay(2ms)  // This keeps the trims within a frame of the end.
-    run_editors(editors, (_, _) => [])
-  })
-
+  heard = race_with_out(from_ann: "trim +30\n", from_cy: "trim +60\n")
   is_in_time = heard["ann"][2].starts_with("ok ")
   (end, frames) = if is_in_time { ("00:00:12;00", 60) } else { ("00:00:11;00", 30) }
   logged = "take 1 00:00:10;00 {end} {frames}"
@@ -351,10 +346,9 @@ test "a trim that races OUT either lengthens the take, or leaves it as it was an
     expect heard["bo"][0] == "error no such take"
   } else {
     expect heard["ann"][2..] == ["finished {logged}", "error no edit in progress"]
-    expect heard["bo"][0] == "error no such take" or heard["bo"][0] == "ok {logged}"
   }
 
-  expect heard["bo"][1..] == ["ok {logged}", "ok takes 1", "ok stopped {end} not-in-line"]
+  expect_one_take(heard["bo"], logged, end)
   expect heard["cy"] == ["ok waiting 1", "refused waiting 1"]
 }
 
