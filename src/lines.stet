@@ -52,7 +52,7 @@ pub fn read_next(
 
     received = connection.read_line_or(
       max_line_size,
-      client.notice_due(),
+      client.wakeup(),
       () => told.is_behind(client),
     ) catch :too_long {
       if not told.is_in_line() { fail EndReason.too_long }

@@ -7,6 +7,7 @@ import net
 import tasks
 import server/listener { Connection }
 import ./commands
+import ./edit_timer
 import ./lines
 import ./replies { Told }
 import ./session { Session }
@@ -20,7 +21,7 @@ claim never uses SharedSuite except [
   Session.run,
   Session.standing,
   Session.finished_edit,
-  session.run_edit_timer,
+  edit_timer.run,
   session.disconnect,
 ]
 
@@ -49,7 +50,7 @@ fn main() {
       port => Console.line("listening on {address.line_with_port(port)}"),
       connection => talk.handle_connection(edit connection),
       talk.send_goodbye,
-      background: session.run_edit_timer,
+      background: edit_timer.run,
     )
     if not has_listened { tasks.quit(1) }
   }

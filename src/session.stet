@@ -4,9 +4,7 @@ import shared_state
 import tasks
 import ./suite { ClientId, Command, Reply, SharedSuite, Standing, Suite }
 import ./takes { Take }
-
-const notice_due = tasks.Notify.new()
-const end_time_set = tasks.Notify.new()
+import ./wakeups
 
 // However a connection ends, even in a panic, its Session is dropped, and that releases its place.
 pub unique type Session { pub readonly client: ClientId } cleanup disconnect(client)
@@ -60,40 +58,8 @@ pub fn Session.finished_edit(self) -> Take? {
   shared_state.read(SharedSuite, suite => suite.finished_edit(@client, now))
 }
 
-// This is woken when control passes to the session's client, and when its edit finishes.
-pub fn Session.notice_due(self) -> tasks.Notify { notice_due_to(@client) }
-
-// Wakes the controller's connection when its edit finishes, until it's canceled. The deck doesn't
-// wait for this, so if it's late, then only the notice is.
-pub fn run_edit_timer() {
-  claim never uses shared_state.change
-
-  loop {
-    (controller, end_time) =
-      shared_state.read(SharedSuite, suite => (suite.controller(), suite.deck.edit_end_time()))
-    now = Clock.monotonic()
-    var timeout = forever
-    if controller is some(client) and end_time is some(due) {
-      if now < due { timeout = timeout_for(due - now) } else { notice_due_to(client).wake_all() }
-    }
-
-    if end_time_set.wait(timeout) is :canceled { return }
-  }
-}
-
-// Returns how long to wait before looking again, when the edit has that long to go. Linux may end a
-// wait late by up to 0.5% of its length, so this stops short.
-fn timeout_for(time_left: Duration) -> Duration {
-  require time_left > 0s
-
-  // The timer never sleeps past OUT, however far off that is, even if its wait lasts 1% too long.
-  claim result.micros() + result.micros() / 100 <= time_left.micros()
-
-  // Nor does it spin.
-  claim result.micros() * 2 > time_left.micros()
-
-  time_left - time_left / 100
-}
+// This is woken when the session's client may be owed a notice.
+pub fn Session.wakeup(self) -> tasks.Notify { wakeups.for_client(@client) }
 
 fn disconnect(client: ClientId) {
   claim before Suite.handle(_, sender, sent, _) { sender == client and sent is :release }
@@ -128,15 +94,15 @@ fn carry_out(client: ClientId, command: Command) -> Outcome {
     finished = suite.finished_edit(client, now)
     reply = suite.handle(client, command, now)
     if before is :in_control and suite.controller() is some(next) and next != client {
-      tx.wake_all(notice_due_to(next))
+      tx.wake_all(wakeups.for_client(next))
     }
 
+    // Only an edit or a trim gives the timer a new time to wait for. Any other command can at most
+    // end an edit, and then the timer does no harm: it looks at the deck again whenever it wakes.
     if before is :in_control and command is :operate(:make_edit(_)) | :trim(_) {
-      tx.wake_all(end_time_set)
+      tx.wake_all(wakeups.for_edit_timer)
     }
 
     Outcome { before, finished, reply, after: suite.standing(client) }
   })
 }
-
-fn notice_due_to(client: ClientId) -> tasks.Notify { notice_due.derive(Int(client)) }

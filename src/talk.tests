@@ -4,6 +4,7 @@ import shared_state
 import sim { always }
 import sockets { Sockets }
 import test_peers { Client, PeerEvent, Step, send, with_peers }
+import ./edit_timer
 import ./suite { ClientId, SharedSuite }
 import ./turns { Turns }
 
@@ -72,7 +73,7 @@ fn serve(
     _ => {},
     connection => handle(edit connection),
     send_goodbye,
-    background: () => if has_timer { session.run_edit_timer() },
+    background: () => if has_timer { edit_timer.run() },
   )
 }
 
