@@ -72,7 +72,7 @@ pub fn read_next(
 fn take_turn_if_ahead(edit connection: Connection, edit pace: Pace, is_overlong: Bool) {
   bytes_ahead = connection.buffered_size()
   if (bytes_ahead > 0 or is_overlong) and not listener.is_draining() {
-    pace.count_line(bytes_ahead, () => connection.flush())
+    pace.wait_for_turn(bytes_ahead, () => connection.flush())
   }
 }
 

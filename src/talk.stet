@@ -14,8 +14,10 @@ import ./turns { Pace }
 pub const options: listener.Options = listener.Options {
   max_connections: 10_000,
   files_per_connection: 0,
-  memory_per_connection: 256 << 10,  // A client that never reads holds about 200 KB in buffers.
-  queues_new_callers: false,         // The listener's own queue lets later clients go first.
+  // A client that never reads holds about 200 KB in buffers. The listener gives connections only
+  // half of the memory limit, so it admits one for each 512 KB.
+  memory_per_connection: 256 << 10,
+  queues_new_callers: false,  // The listener's own queue lets later clients go first.
   shutdown_timeout: 4s,
   limits: tasks.Limits { cpu: :per_slice(10s), memory: 1 << 20 },
 }

@@ -34,38 +34,40 @@ fn Queues.handle(edit self, lane: Lane, request: semaphore.Request) -> semaphore
 
 // How hard one client has been sending.
 pub type Pace {
+  lane: Lane = :burst,
+  turns_this_burst: Int = 0,
   lines_this_turn: Int = 0,
-  burst_turns_left: Int = turns_per_burst,
-  since: MonotonicTime,
+  // When it last left a queue, or was last found to have slowed down.
+  turn_timed_from: MonotonicTime,
 }
 
-pub fn Pace.new() -> Pace { Pace { since: Clock.monotonic() } }
+pub fn Pace.new() -> Pace { Pace { turn_timed_from: Clock.monotonic() } }
 
-// Counts a line that's been sent ahead. If the client has used up its turn, it waits for another.
-// It calls `before_queueing` first if other clients are ahead of it.
-pub fn Pace.count_line<E>(edit self, bytes_ahead: Int, before_queueing: fn() fails E) {
-  now = Clock.monotonic()
-  if now - @since >= slow_turn {
-    @burst_turns_left = turns_per_burst
-    @since = now
-  }
-
-  if bytes_ahead >= bytes_per_burst { @burst_turns_left = 0 }
+// Call this before reading a line that's been sent ahead. It returns at once while the client's
+// turn lasts, and otherwise waits for the next, which in a flood may take a long time. If other
+// clients are ahead in the queue, it calls `before_queueing` first.
+pub fn Pace.wait_for_turn<E>(edit self, bytes_ahead: Int, before_queueing: fn() fails E) {
+  @choose_lane(bytes_ahead, Clock.monotonic())
   @lines_this_turn += 1
   if @lines_this_turn < lines_per_turn { return }
 
-  if @burst_turns_left > 0 {
-    @burst_turns_left -= 1
-    wait_for_turn(:burst, before_queueing)
-  } else {
-    wait_for_turn(:flood, before_queueing)
-  }
-
+  queue_in(@lane, before_queueing)
+  if @lane is :burst { @turns_this_burst += 1 }
   @lines_this_turn = 0
-  @since = Clock.monotonic()  // Time in a queue doesn't count as slowing down.
+  @turn_timed_from = Clock.monotonic()  // Time in a queue doesn't count as slowing down.
 }
 
-fn wait_for_turn<E>(lane: Lane, before_queueing: fn() fails E) {
+fn Pace.choose_lane(edit self, bytes_ahead: Int, now: MonotonicTime) {
+  if now - @turn_timed_from >= slow_turn {
+    @lane = :burst
+    @turns_this_burst = 0
+    @turn_timed_from = now
+  }
+
+  if bytes_ahead >= bytes_per_burst or @turns_this_burst >= turns_per_burst { @lane = :flood }
+}
+
+fn queue_in<E>(lane: Lane, before_queueing: fn() fails E) {
   if pass_through(lane, 0s) { return }
   before_queueing()
   _ = pass_through(lane, forever)  // If a shutdown cancels this, the next read ends the connection.

@@ -6,7 +6,7 @@ with Turns = new()
 fn lanes_for(edit pace: Pace, lines: Int, bytes_ahead: Int = 3999) -> List<Lane> {
   earlier_calls = Turns.handle.calls.size
   for _ in 0..lines {
-    pace.count_line(bytes_ahead, () => {})
+    pace.wait_for_turn(bytes_ahead, () => {})
   }
 
   var lanes = Turns.handle.calls[earlier_calls..].map(call => call.args.lane)
