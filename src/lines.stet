@@ -46,7 +46,7 @@ pub fn read_next(
     invariant is_overlong == (Connection.read_line_or failed _)
     invariant has_kept_track(old told, told)
 
-    told.catch_up(edit connection, client)
+    if told.is_behind(client) { told.catch_up(edit connection, client) }
     connection.mark_idle()  // A shutdown doesn't wait for a connection that is between requests.
     take_turn_if_ahead(edit connection, edit pace, is_overlong)
 

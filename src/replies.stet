@@ -41,9 +41,14 @@ pub fn Told.catch_up(edit self, edit connection: Connection, client: Session) {
   @send_notices(edit connection, client.standing(), client.finished_edit())
 }
 
-// Returns whether `catch_up` has anything to send.
+// Returns whether `catch_up` has anything to send. This runs for every line, so it asks the suite
+// only about the notice that the client could be owed.
 pub fn Told.is_behind(self, client: Session) -> Bool {
-  @is_owed_granted(client.standing()) or @unannounced(client.finished_edit()) is not none
+  match @standing {
+    :not_in_line => false
+    :waiting(_) => @is_owed_granted(client.standing())
+    :in_control => @unannounced(client.finished_edit()) is not none
+  }
 }
 
 fn Told.send_notices(edit self, edit connection: Connection, standing: Standing, finished: Take?) {
